@@ -1,0 +1,3 @@
+// Chooses where to cut a board while it's still being scanned.
+
+pub module

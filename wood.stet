@@ -1,0 +1,66 @@
+// What a scanner reports about wood, and what a part needs of it.
+
+// A length or a width. The caller chooses the unit, and uses it throughout. The limit keeps a
+// length times a value inside an Int, and is a kilometer even in micrometers.
+pub type Length = Int where 1 <= it <= max_length
+
+export const max_length = 1_000_000_000
+
+// What the scanner found in a slice.
+pub data Defects {
+  stain: Bool = false,
+  small_knot: Bool = false,
+  large_knot: Bool = false,
+  split: Bool = false,
+  rot: Bool = false,
+}
+
+// A short length of the board, right across it. `width` is the usable width at its narrowest, so
+// it's 0 where there's no good wood.
+pub data Slice { length: Int, width: Int, defects: Defects = Defects {} }
+
+// Grades, from best to worst. `clear` has no defects, `sound` may have stain and small knots, and
+// `rustic` may have large knots too. `reject` is split or rotten, and can't be ordered.
+pub type Grade = clear | sound | rustic | reject
+
+// One line of an order.
+pub data Part {
+  length: Length,
+  // The narrowest wood that it can be made from.
+  width: Length,
+  // The worst wood that it can be made from.
+  grade: Grade,
+  // What one is worth, in any unit.
+  value: Value,
+  quantity: Quantity,
+} where grade is not :reject, "a part can't be made from rejected wood"
+
+pub type Value = Int where 1 <= it <= 1_000_000_000
+pub type Quantity = Int where 0 <= it
+
+// Returns the best grade that allows these defects.
+pub fn grade_of(defects: Defects) -> Grade {
+  if defects.split or defects.rot { return :reject }
+  if defects.large_knot { return :rustic }
+  if defects.small_knot or defects.stain { :sound } else { :clear }
+}
+
+// Returns whether the part may include wood of this grade and width.
+pub fn Part.accepts(self, grade: Grade, width: Int) -> Bool {
+  Int(grade) <= Int(@grade) and width >= @width
+}
+
+// Whether the part would be spoiled by including this slice. The claims use it in place of the
+// grading above, so that a slip in one doesn't change the other.
+pub spec fn spoils(slice: Slice, part: Part) -> Bool {
+  found = slice.defects
+  slice.width < part.width
+    or found.split
+    or found.rot
+    or (found.large_knot and part.grade is not :rustic)
+    or ((found.small_knot or found.stain) and part.grade is :clear)
+}
+
+pub proof fn grading_refuses_just_what_spoils(slice: Slice, part: Part) {
+  claim part.accepts(grade_of(slice.defects), slice.width) == not spoils(slice, part)
+}

@@ -1,0 +1,109 @@
+// What's been seen of a board so far, with its slices merged into graded stretches.
+
+import ./wood { Grade, Length, Part, Slice, grade_of, spoils }
+
+// A distance from the board's leading end.
+pub type Position = Int where 0 <= it <= max_position
+
+// This only keeps sums inside an Int.
+pub const max_position = 1 << 62
+
+// Neighboring slices that every part treats alike. It runs from `start` up to `end`.
+pub data Stretch { start: Position, end: Position, grade: Grade, width: Int }
+
+// A slice as the scanner gave it, and where it lies. Only the claims keep these.
+pub data Seen { start: Int, end: Int, slice: Slice }
+
+pub type Scan {
+  // The widths that were ordered. A stretch's width is rounded down to one of them, since otherwise
+  // a scanner's jitter would make a stretch of every slice.
+  widths: List<Length>,
+  pub readonly stretches: List<Stretch> = [],
+  pub readonly length: Position = 0,
+  // The wood before this has been cut off.
+  pub readonly front: Position = 0,
+  pub readonly history: ProofOnly<List<Seen>> = proof_only([]),
+}
+  claim @front <= @length
+  claim every stretch in @stretches { stretch.start < stretch.end <= @length }
+  claim every i in 0..@stretches.size {
+    every j in 0..i { @stretches[j].end <= @stretches[i].start }
+  }
+  claim every seen in @history { seen.start < seen.end <= @length }
+  // Merging never hides a defect, or makes wood seem wider than it is.
+  claim every seen in @history {
+    seen.end <= @front or any stretch in @stretches { stretch.covers(seen) }
+  }
+
+spec fn Stretch.covers(self, seen: Seen) -> Bool {
+  @start <= seen.start
+    and seen.end <= @end
+    and @grade == grade_of(seen.slice.defects)
+    and @width <= seen.slice.width
+}
+
+pub fn Scan.new(parts: [Part]) -> Scan { Scan { widths: parts.map(part => part.width) } }
+
+pub fn Scan.add(edit self, slice: Slice) {
+  require slice.length > 0, slice.width >= 0, slice.length <= max_position - @length
+
+  start = @length
+  end = start + slice.length
+  grade = grade_of(slice.defects)
+  width = round_down(slice.width, @widths)
+
+  if edit @stretches.last() is some(last)
+      and last.end == start
+      and last.grade == grade
+      and last.width == width {
+    last.end = end
+  } else {
+    @stretches.push(Stretch { start, end, grade, width })
+  }
+
+  @length = end
+  @history = proof_only(@history + [Seen { start, end, slice }])
+}
+
+// Returns the largest of `widths` that isn't over `width`, or 0 if they all are.
+fn round_down(width: Int, widths: [Length]) -> Int {
+  require width >= 0
+  claim result <= width
+  claim every each in widths { (each <= result) == (each <= width) }
+
+  var rounded = 0
+  for each in widths {
+    if each <= width { rounded = max(rounded, each) }
+  }
+
+  rounded
+}
+
+// Forgets the wood before `position`.
+pub fn Scan.cut_off(edit self, position: Position) {
+  require @front <= position <= @length
+
+  @stretches.retain(stretch => stretch.end > position)
+  @front = position
+}
+
+// Whether nothing that's been seen would spoil the part if it began at `start`.
+pub spec fn has_room(history: [Seen], part: Part, start: Int) -> Bool {
+  every seen in history {
+    if seen.start < start + part.length and start < seen.end { not spoils(seen.slice, part) }
+  }
+}
+
+// Returns the first place that the part could begin, if the wood still to come is perfect.
+pub fn Scan.earliest_start(self, part: Part) -> Position {
+  claim @front <= result <= @length
+  claim has_room(@history, part, result)
+
+  var start: Position = @front
+  for stretch in @stretches {
+    if stretch.start >= start + part.length { break }
+    if not part.accepts(stretch.grade, stretch.width) { start = max(start, stretch.end) }
+  }
+
+  start
+}

@@ -1,0 +1,50 @@
+import ./wood { Defects }
+
+const rail = Part { length: 20, width: 100, grade: :clear, value: 9, quantity: 1 }
+const support = Part { length: 5, width: 60, grade: :sound, value: 1, quantity: 1 }
+
+const flawless = Slice { length: 10, width: 100 }
+const knotty = Slice { length: 2, width: 100, defects: Defects { small_knot: true } }
+const narrow = Slice { length: 3, width: 99 }
+
+fn scan_of(slices: [Slice]) -> Scan {
+  var scan = Scan.new([rail, support])
+  for slice in slices { scan.add(slice) }
+  scan
+}
+
+test "slices merge until the grade changes, or the width matters to a part" {
+  scan = scan_of([
+    flawless,
+    Slice { length: 5, width: 117 },
+    knotty,
+    knotty,
+    narrow,
+    Slice { length: 1, width: 60 },
+    Slice { length: 1, width: 59 },
+  ])
+
+  expect scan.stretches == [
+    Stretch { start: 0, end: 15, grade: :clear, width: 100 },
+    Stretch { start: 15, end: 19, grade: :sound, width: 100 },
+    Stretch { start: 19, end: 23, grade: :clear, width: 60 },
+    Stretch { start: 23, end: 24, grade: :clear, width: 0 },
+  ]
+}
+
+test "a part starts after whatever would spoil it" {
+  scan = scan_of([flawless, knotty, flawless, narrow, flawless])
+  expect scan.earliest_start(support) == 0
+  expect scan.earliest_start(rail) == 25
+}
+
+test "a part may end just where a defect begins" {
+  expect scan_of([flawless, flawless, knotty]).earliest_start(rail) == 0
+}
+
+test "wood that's been cut off is forgotten" {
+  var scan = scan_of([flawless, knotty, flawless, flawless])
+  scan.cut_off(13)
+  expect scan.stretches == [Stretch { start: 12, end: 32, grade: :clear, width: 100 }]
+  expect scan.earliest_start(rail) == 13
+}

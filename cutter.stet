@@ -1,0 +1,159 @@
+// Commits cuts, and counts down the order. It's told which part to cut next, and it places that
+// part itself, so the library's safety doesn't depend on the search that chooses it.
+
+import ./scan { Position, Scan, Seen, has_room, max_position }
+import ./wood { Length, Part, Quantity, Slice, grade_of }
+
+pub data Saw {
+  blade_width: Length,
+  // How far the board moves from the scanner before it's too late to ask for a cut. Take the
+  // machine's reaction time off the real distance to the blade.
+  distance: Length,
+  // The longest slice that will be pushed, which is how far the board moves between two calls.
+  longest_slice: Length,
+}
+
+// `part` has the part's index in the order.
+pub type Kind = part(Size) | waste
+
+pub data Cut {
+  // The blade covers the board from `at` up to `at + blade_width`. It's negative if the blade
+  // overhangs the leading end.
+  at: Int,
+  // The length of wood that becomes sawdust. That's the blade's width, unless the blade overhangs
+  // an end of the board or the cut before.
+  kerf: Int,
+}
+
+// A length of the board, and the cut just after it. Waste has a length of 0 if it all becomes
+// sawdust. There's no cut after a piece that reaches the end of the board.
+pub data Piece { start: Int, length: Int, kind: Kind, cut: Cut? }
+
+// A line of the order, and the first place where its next part could begin.
+pub data Line { part: Part, remaining: Quantity, start: Position = 0 }
+
+pub type Cutter {
+  pub readonly saw: Saw,
+  pub readonly lines: List<Line>,
+  pub readonly scan: Scan,
+  // What's been committed of this board.
+  pub readonly pieces: List<Piece> = [],
+  // Whether the scanner has seen the end of this board.
+  pub readonly has_ended: Bool = false,
+}
+  claim every line in @lines {
+    @scan.front <= line.start <= @scan.length and has_room(@scan.history, line.part, line.start)
+  }
+  // **No defects.**
+  claim every piece in @pieces { piece.is_good(@lines, @scan.history) }
+  // **It adds up.**
+  claim @pieces.sum(piece => piece.length + piece.kerf()) == @scan.front
+  claim tiles(@pieces, @scan.front)
+  claim every piece in @pieces {
+    piece.fits_blade(@saw.blade_width, @has_ended and piece.next_start() == @scan.length)
+  }
+
+pub spec fn Piece.kerf(self) -> Int { @cut?.kerf else 0 }
+pub spec fn Piece.next_start(self) -> Int { @start + @length + @kerf() }
+
+// Whether the piece is waste, or else has its part's length and no slice that would spoil it.
+pub spec fn Piece.is_good(self, lines: [Line], history: [Seen]) -> Bool {
+  :part(index) = @kind else return true
+  index < lines.size
+    and @length == lines[index].part.length
+    and has_room(history, lines[index].part, @start)
+}
+
+// Whether the pieces and their kerfs cover the board up to `end`, with no gap or overlap.
+pub spec fn tiles(pieces: [Piece], end: Int) -> Bool {
+  end == (pieces.last()?.next_start() else 0) and every i, piece in pieces {
+    piece.length >= 0
+      and piece.start < piece.next_start() <= end
+      and piece.start == if i == 0 { 0 } else { pieces[i - 1].next_start() }
+  }
+}
+
+// Whether the piece's kerf is just the wood that the blade removes.
+pub spec fn Piece.fits_blade(self, blade_width: Int, is_last: Bool) -> Bool {
+  cut = @cut else return is_last
+  0 < cut.kerf <= blade_width and match @kind {
+    :part(_) => cut.at == @start + @length and (cut.kerf == blade_width or is_last)
+    :waste => cut.at + blade_width == @next_start() and (cut.kerf == blade_width or @length == 0)
+  }
+}
+
+pub fn Cutter.new(saw: Saw, parts: [Part]) -> Cutter {
+  lines = parts.map(part => Line { part, remaining: part.quantity })
+  Cutter { saw, lines, scan: Scan.new(parts) }
+}
+
+pub fn Cutter.add(edit self, slice: Slice) {
+  require 0 < slice.length <= max_position - @scan.length, slice.width >= 0, not @has_ended
+
+  slice_start = @scan.length
+  @scan.add(slice)
+
+  grade = grade_of(slice.defects)
+  for edit line in @lines {
+    if slice_start < line.start + line.part.length and not line.part.accepts(grade, slice.width) {
+      line.start = @scan.length
+    }
+  }
+}
+
+pub fn Cutter.end_scan(edit self) { @has_ended = true }
+
+// Returns how far a part may reach. Until the board ends, there has to be room for the cut after
+// it.
+pub fn Cutter.usable_end(self) -> Int {
+  if @has_ended { @scan.length } else { @scan.length - @saw.blade_width }
+}
+
+// Returns whether one of this line's parts is still wanted, and has room in the wood that's been
+// seen.
+pub fn Cutter.can_cut(self, index: Size) -> Bool {
+  line = @lines.get(index) else return false
+  line.remaining > 0 and line.start + line.part.length <= @usable_end()
+}
+
+// Commits one part of this line at the first place that it fits, along with any waste before it.
+pub fn Cutter.cut(edit self, index: Size) {
+  require @can_cut(index)
+
+  start = @lines[index].start
+  length = @lines[index].part.length
+  front = @scan.front
+  if start > front {
+    kerf = min(@saw.blade_width, start - front)
+    cut = Cut { at: start - @saw.blade_width, kerf }
+    @pieces.push(Piece { start: front, length: start - front - kerf, kind: :waste, cut })
+  }
+
+  end = start + length
+  kerf = min(@saw.blade_width, @scan.length - end)
+  cut: Cut? = if kerf > 0 { Cut { at: end, kerf } } else { none }
+  @pieces.push(Piece { start, length, kind: :part(index), cut })
+  @lines[index].remaining -= 1
+
+  @scan.cut_off(end + kerf)
+  for edit line in @lines { line.start = @scan.earliest_start(line.part) }
+}
+
+// Commits whatever is left of the board as waste.
+pub fn Cutter.waste_rest(edit self) {
+  require @has_ended
+
+  front = @scan.front
+  if front == @scan.length { return }
+
+  @pieces.push(Piece { start: front, length: @scan.length - front, kind: :waste, cut: none })
+  @scan.cut_off(@scan.length)
+  for edit line in @lines { line.start = @scan.length }
+}
+
+pub fn Cutter.next_board(edit self) {
+  @scan = Scan.new(@lines.map(line => line.part))
+  @pieces.clear()
+  @has_ended = false
+  for edit line in @lines { line.start = 0 }
+}

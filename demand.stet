@@ -1,0 +1,28 @@
+// What the search needs to know of an order line: what its part is worth, and where it can lie.
+
+import ./wood { Quantity, Value }
+
+// The positions from `first` to `last`, both included.
+pub data Starts { first: Int, last: Int }
+
+pub data Demand {
+  // The line's index in the order.
+  line: Size,
+  // The part's length, plus the cut after it.
+  span: Int,
+  value: Value,
+  quantity: Quantity,
+  // Where the part can begin, in order along the board.
+  starts: List<Starts>,
+}
+
+// Returns the first place that the part can begin, at `position` or after it.
+pub fn Demand.first_start(self, position: Int) -> Int? {
+  starts = try @starts.get(@starts.partition_point(each => each.last < position))
+  max(starts.first, position)
+}
+
+// Returns whether this part is worth more for its length than the other.
+pub fn Demand.is_denser_than(self, other: Demand) -> Bool {
+  @value * other.span > other.value * @span
+}

@@ -1,0 +1,93 @@
+import random
+import ./demand { Starts }
+
+fn anywhere(line: Size, span: Int, value: Int, quantity: Int, end: Int) -> Demand {
+  Demand { line, span, value, quantity, starts: [Starts { first: 0, last: end - span }] }
+}
+
+test "two lesser parts beat the one that's worth most for its length" {
+  plan = best_plan([anywhere(0, 6, 70, 9, 10), anywhere(1, 5, 50, 9, 10)], 0, 10)
+  expect plan.lines == [1, 1] and plan.value == 100
+}
+
+test "a plan keeps to the quantities" {
+  plan = best_plan([anywhere(0, 6, 70, 9, 10), anywhere(1, 5, 50, 1, 10)], 0, 10)
+  expect plan.lines == [0] and plan.value == 70
+}
+
+test "of equal plans, the one that begins with the denser part is chosen" {
+  expect best_plan([anywhere(0, 2, 1, 9, 10), anywhere(1, 8, 70, 9, 10)], 0, 10).lines == [1, 0]
+}
+
+test "of equal plans, the one that begins sooner is chosen" {
+  rail = Demand { line: 1, span: 5, value: 70, quantity: 1, starts: [Starts { first: 3, last: 3 }] }
+  expect best_plan([anywhere(0, 2, 1, 1, 10), rail], 0, 10).lines == [0, 1]
+}
+
+test "with no demands, the plan is empty" { expect best_plan([], 0, 10).lines.is_empty() }
+
+// The plain version tries every part at every position.
+fn most_value(demands: [Demand], edit left: List<Int>, position: Int) -> Int {
+  var most = 0
+  for index, demand in demands {
+    if left[index] == 0 { continue }
+
+    left[index] -= 1
+    for starts in demand.starts {
+      for start in max(starts.first, position)..=starts.last {
+        most = max(most, demand.value + most_value(demands, edit left, start + demand.span))
+      }
+    }
+
+    left[index] += 1
+  }
+
+  most
+}
+
+// Returns what the plan is worth, or none if it doesn't fit or has too many of a part.
+fn worth(plan: Plan, demands: [Demand]) -> Int? {
+  var position = 0, total = 0
+  for line in plan.lines {
+    demand = demands[line]
+    if plan.lines.count(each => each == line) > demand.quantity { return none }
+    starts = try demand.starts.first_where(each => each.last >= position)
+    position = max(starts.first, position) + demand.span
+    total += demand.value
+  }
+
+  total
+}
+
+const board_end = 22
+
+fn random_demands(seed: u64) -> List<Demand> {
+  var rng = random.new(seed), demands = List<Demand>()
+  for line in 0..1 + rng.below(4) {
+    span = 3 + rng.below(7)
+    var starts = List<Starts>(), first = rng.below(6)
+    while first + span <= board_end {
+      last = min(first + rng.below(10), board_end - span)
+      starts.push(Starts { first, last })
+      first = last + 2 + rng.below(8)
+    }
+
+    demands.push(Demand {
+      line,
+      span,
+      value: 1 + rng.below(12),
+      quantity: 1 + rng.below(3),
+      starts,
+    })
+  }
+
+  demands
+}
+
+test "a plan fits, and is worth as much as any other" (seed: u64) {
+  demands = random_demands(seed)
+  var left: List<Int> = demands.map(demand => demand.quantity)
+  plan = best_plan(demands, 0, board_end)
+  expect worth(plan, demands) == plan.value
+  expect plan.value == most_value(demands, edit left, 0)
+}

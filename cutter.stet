@@ -13,6 +13,10 @@ pub data Saw {
   longest_slice: Length,
 }
 
+// Returns the length of the longest part that can be scanned whole, with a cut at each end, before
+// the first of those cuts is due.
+export fn Saw.longest_part(self) -> Int { @distance - @longest_slice - 2 * @blade_width }
+
 // `part` has the part's index in the order.
 pub type Kind = part(Size) | waste
 
@@ -99,6 +103,17 @@ pub fn Cutter.add(edit self, slice: Slice) {
       line.start = @scan.length
     }
   }
+}
+
+// Returns whether a part has to be chosen now, because after one more slice it might be too late
+// for the first cut of one that's wanted.
+pub fn Cutter.is_due(self) -> Bool {
+  deadline = @scan.length + @saw.longest_slice - @saw.distance
+  @lines.any(line => line.remaining > 0 and line.first_cut(@scan.front, @saw) < deadline)
+}
+
+fn Line.first_cut(self, front: Position, saw: Saw) -> Int {
+  if @start == front { @start + @part.length } else { @start - saw.blade_width }
 }
 
 pub fn Cutter.end_scan(edit self) { @has_ended = true }

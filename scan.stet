@@ -1,5 +1,6 @@
 // What's been seen of a board so far, with its slices merged into graded stretches.
 
+import ./demand { Starts }
 import ./wood { Grade, Length, Part, Slice, grade_of, spoils }
 
 // A distance from the board's leading end.
@@ -106,4 +107,19 @@ pub fn Scan.earliest_start(self, part: Part) -> Position {
   }
 
   start
+}
+
+// Returns every place that the part could begin, if it has to finish by `end`.
+pub fn Scan.starts(self, part: Part, end: Int) -> List<Starts> {
+  var found = List<Starts>(), first = @front
+  for stretch in @stretches {
+    if part.accepts(stretch.grade, stretch.width) { continue }
+
+    last = min(stretch.start, end) - part.length
+    if first <= last { found.push(Starts { first, last }) }
+    first = stretch.end
+  }
+
+  if first <= end - part.length { found.push(Starts { first, last: end - part.length }) }
+  found
 }

@@ -48,3 +48,10 @@ test "wood that's been cut off is forgotten" {
   expect scan.stretches == [Stretch { start: 12, end: 32, grade: :clear, width: 100 }]
   expect scan.earliest_start(rail) == 13
 }
+
+test "a part can begin wherever enough neighboring stretches suit it" {
+  scan = scan_of([flawless, flawless, knotty, narrow, flawless, flawless, flawless])
+  expect scan.starts(rail, 54) == [Starts { first: 0, last: 0 }, Starts { first: 25, last: 34 }]
+  expect scan.starts(support, 54) == [Starts { first: 0, last: 49 }]
+  expect scan.starts(rail, 19).is_empty()
+}

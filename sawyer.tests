@@ -1,0 +1,115 @@
+import ./cutter { Cut }
+import ./wood { Defects }
+
+// These are in millimeters.
+const saw = Saw { blade_width: 4, distance: 3000, longest_slice: 10 }
+const rail = Part { length: 2400, width: 140, grade: :clear, value: 100, quantity: 9 }
+const support = Part { length: 400, width: 90, grade: :sound, value: 8, quantity: 99 }
+
+const small_knot = Defects { small_knot: true }
+const large_knot = Defects { large_knot: true }
+
+// Pushes `length` of the same wood, and returns what's committed meanwhile.
+fn Chooser.feed(
+  edit self,
+  length: Int,
+  defects: Defects = Defects {},
+  width: Int = 150,
+) -> List<Piece> {
+  var pieces = List<Piece>()
+  for at in 0..length by 10 {
+    pieces.append(@push(Slice { length: min(10, length - at), width, defects }))
+  }
+
+  pieces
+}
+
+// Returns the order line and the start of each part.
+fn parts_in(pieces: [Piece]) -> List<(Int, Int)> {
+  var parts = List<(Int, Int)>()
+  for piece in pieces {
+    if piece.kind is :part(index) { parts.push((index, piece.start)) }
+  }
+
+  parts
+}
+
+test "a small knot is hidden in a support, and the rail comes after it" {
+  var chooser = Chooser.new(saw, [rail, support])
+  pieces = chooser.feed(200) + chooser.feed(20, small_knot) + chooser.feed(2600) + chooser.finish()
+  expect pieces == [
+    Piece { start: 0, length: 400, kind: :part(1), cut: Cut { at: 400, kerf: 4 } },
+    Piece { start: 404, length: 2400, kind: :part(0), cut: Cut { at: 2804, kerf: 4 } },
+    Piece { start: 2808, length: 12, kind: :waste, cut: none },
+  ]
+  expect chooser.remaining(0) == 8 and chooser.remaining(1) == 98 and chooser.remaining(2) is none
+}
+
+test "a support is given up when it would cost a rail" {
+  var chooser = Chooser.new(saw, [rail, support])
+  pieces = chooser.feed(280)
+    + chooser.feed(20, small_knot)
+    + chooser.feed(2400)
+    + chooser.feed(900, large_knot)
+  expect parts_in(pieces) == [(0, 300)]
+}
+
+test "wood that's too narrow for a rail goes to supports" {
+  var chooser = Chooser.new(saw, [rail, support])
+  pieces = chooser.feed(1200) + chooser.feed(10, width: 139) + chooser.feed(1210) + chooser.finish()
+  expect parts_in(pieces) == [(1, 0), (1, 404), (1, 808), (1, 1212), (1, 1616), (1, 2020)]
+}
+
+test "nothing is committed until one more slice could take a cut past the saw" {
+  var chooser = Chooser.new(saw, [rail, support])
+  expect chooser.feed(3390).is_empty()
+  expect parts_in(chooser.feed(1)) == [(0, 0)]
+}
+
+test "rails aren't put off behind supports on a long flawless board" {
+  var chooser = Chooser.new(saw, [support, rail])
+  expect parts_in(chooser.feed(7208) + chooser.finish()) == [(1, 0), (1, 2404), (1, 4808)]
+}
+
+test "a rail is found after more bad wood than fits between the scanner and the saw" {
+  var chooser = Chooser.new(saw, [rail])
+  expect chooser.feed(9000, large_knot).is_empty()
+  expect chooser.feed(3000) == [
+    Piece { start: 0, length: 8996, kind: :waste, cut: Cut { at: 8996, kerf: 4 } },
+    Piece { start: 9000, length: 2400, kind: :part(0), cut: Cut { at: 11_400, kerf: 4 } },
+  ]
+}
+
+test "the order counts down across boards, and then boards are left whole" {
+  var chooser = Chooser.new(saw, [Part { ..rail, quantity: 3 }])
+  expect parts_in(chooser.feed(5000) + chooser.finish()) == [(0, 0), (0, 2404)]
+  expect not chooser.is_filled()
+  expect parts_in(chooser.feed(5000) + chooser.finish()) == [(0, 0)]
+  expect chooser.is_filled()
+  expect chooser.feed(5000) + chooser.finish()
+    == [Piece { start: 0, length: 5000, kind: :waste, cut: none }]
+}
+
+test "a board with no slices has no pieces, and an empty order is filled" {
+  var chooser = Chooser.new(saw, [])
+  expect chooser.finish().is_empty() and chooser.is_filled()
+}
+
+test "a part that can't be seen whole in time is refused" {
+  expect Chooser.new(saw, [support, Part { ..rail, length: 2983 }]) fails PartTooLong {
+    index: 1,
+    longest: 2982,
+  }
+
+  var chooser = Chooser.new(saw, [Part { ..rail, length: 2982 }])
+  expect parts_in(chooser.feed(3, small_knot) + chooser.feed(2990)) == [(0, 3)]
+}
+
+test "a slice that's refused adds nothing to the board" {
+  var chooser = Chooser.new(saw, [rail])
+  expect chooser.push(Slice { length: 0, width: 150 }) fails :no_length
+  expect chooser.push(Slice { length: Int.min_value(), width: 150 }) fails :no_length
+  expect chooser.push(Slice { length: 11, width: 150 }) fails :too_long
+  expect chooser.push(Slice { length: 10, width: -1 }) fails :negative_width
+  expect chooser.finish().is_empty()
+}

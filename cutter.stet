@@ -45,6 +45,7 @@ pub type Cutter {
   // Whether the scanner has seen the end of this board.
   pub readonly has_ended: Bool = false,
 }
+  claim every line in @lines { line.part.length <= @saw.longest_part() }
   claim every line in @lines {
     @scan.front <= line.start <= @scan.length and has_room(@scan.history, line.part, line.start)
   }
@@ -55,6 +56,10 @@ pub type Cutter {
   claim tiles(@pieces, @scan.front)
   claim every piece in @pieces {
     piece.fits_blade(@saw.blade_width, @has_ended and piece.next_start() == @scan.length)
+  }
+  // **In time.** No part that's wanted has missed its first cut.
+  claim every line in @lines {
+    line.remaining == 0 or line.first_cut(@scan.front, @saw) >= @scan.length - @saw.distance
   }
 
 pub spec fn Piece.kerf(self) -> Int { @cut?.kerf else 0 }
@@ -86,13 +91,48 @@ pub spec fn Piece.fits_blade(self, blade_width: Int, is_last: Bool) -> Bool {
   }
 }
 
+// Whether this is `before` with more pieces, each committed in time and taken off the order.
+pub spec fn Cutter.has_only_added_to(self, before: Cutter) -> Bool {
+  if @pieces.size < before.pieces.size or @lines.size != before.lines.size { return false }
+
+  added = @pieces[before.pieces.size..]
+  @pieces == before.pieces + added
+    and @saw == before.saw
+    and @has_ended == before.has_ended
+    and @scan.length == before.scan.length
+    and @scan.history == before.scan.history
+    and (every piece in added { piece.is_in_time(@scan.length, @saw) })
+    and counts_down(before.lines, added, @lines)
+}
+
+// Whether the piece's cut has yet to pass the saw, once `scanned` of the board has been seen.
+pub spec fn Piece.is_in_time(self, scanned: Int, saw: Saw) -> Bool {
+  cut = @cut else return true
+  cut.at >= scanned - saw.distance
+}
+
+// Whether `after` is the same order as `before`, less the parts among `pieces`.
+pub spec fn counts_down(before: [Line], pieces: [Piece], after: [Line]) -> Bool {
+  after.size == before.size and every index, line in after {
+    line.part == before[index].part
+      and line.remaining == before[index].remaining - count_of(index, pieces)
+  }
+}
+
+pub spec fn count_of(index: Int, pieces: [Piece]) -> Int {
+  pieces.count(piece => piece.kind is :part(each) and each == index)
+}
+
 pub fn Cutter.new(saw: Saw, parts: [Part]) -> Cutter {
+  proved require every part in parts { part.length <= saw.longest_part() }
+
   lines = parts.map(part => Line { part, remaining: part.quantity })
   Cutter { saw, lines, scan: Scan.new(parts) }
 }
 
 pub fn Cutter.add(edit self, slice: Slice) {
   require 0 < slice.length <= max_position - @scan.length, slice.width >= 0, not @has_ended
+  proved require slice.length <= @saw.longest_slice and not @is_due()
 
   slice_start = @scan.length
   @scan.add(slice)
@@ -134,6 +174,8 @@ pub fn Cutter.can_cut(self, index: Size) -> Bool {
 // Commits one part of this line at the first place that it fits, along with any waste before it.
 pub fn Cutter.cut(edit self, index: Size) {
   require @can_cut(index)
+  claim @has_only_added_to(old self)
+  claim @scan.front > old @scan.front
 
   start = @lines[index].start
   length = @lines[index].part.length
@@ -157,6 +199,8 @@ pub fn Cutter.cut(edit self, index: Size) {
 // Commits whatever is left of the board as waste.
 pub fn Cutter.waste_rest(edit self) {
   require @has_ended
+  claim @has_only_added_to(old self)
+  claim @scan.front == @scan.length
 
   front = @scan.front
   if front == @scan.length { return }

@@ -1,9 +1,9 @@
 // Chooses where to cut a board while it's still being scanned. The caller keeps the scanner and the
 // saw. It pushes each slice as it's scanned, and makes the cuts that it gets back.
 
-import ./cutter { Cutter, Piece, Saw }
+import ./cutter { Cutter, Piece, Saw, counts_down, tiles }
 import ./demand { Demand }
-import ./scan { max_position }
+import ./scan { Seen, max_position }
 import ./search
 import ./wood { Part, Quantity, Slice }
 
@@ -14,8 +14,21 @@ pub type BadSlice = no_length | too_long | negative_width | board_too_long
 
 // Cuts one order from one board after another.
 pub type Chooser { cutter: Cutter }
+  claim not @cutter.has_ended and not @cutter.is_due()
+
+spec fn Chooser.is_between_boards(self) -> Bool {
+  @cutter.scan.length == 0 and @cutter.scan.history.is_empty() and @cutter.pieces.is_empty()
+}
 
 export fn Chooser.new(saw: Saw, order: [Part]) -> Chooser fails PartTooLong {
+  claim fails == order.any(part => part.length > saw.longest_part())
+  claim if succeeds { result.is_between_boards() and result.cutter.saw == saw }
+  claim if succeeds {
+    result.cutter.lines.size == order.size and every index, line in result.cutter.lines {
+      line.part == order[index] and line.remaining == order[index].quantity
+    }
+  }
+
   // Shorter parts would be given such a part's wood before it had all been seen.
   longest = saw.longest_part()
   if order.find_where(part => part.length > longest) is some(index) {
@@ -28,6 +41,35 @@ export fn Chooser.new(saw: Saw, order: [Part]) -> Chooser fails PartTooLong {
 // Takes the board's next slice, and returns the pieces that are now committed, in order along the
 // board. Usually there are none. A slice that's refused changes nothing.
 export fn Chooser.push(edit self, slice: Slice) -> List<Piece> fails BadSlice {
+  spec before = old @cutter
+  spec scanned = before.scan.length + slice.length
+
+  claim succeeds
+    == (0 < slice.length <= before.saw.longest_slice
+      and slice.width >= 0
+      and scanned <= max_position)
+  claim if fails { identical(self, old self) }
+  claim @cutter.saw == before.saw
+
+  // The claims on Cutter are about the slices that were really pushed, and the pieces that were
+  // really returned.
+  claim if succeeds {
+    @cutter.scan.length == scanned
+      and @cutter.scan.history
+        == before.scan.history + [Seen { start: before.scan.length, end: scanned, slice }]
+  }
+
+  // **Never moves.**
+  claim if succeeds { @cutter.pieces == before.pieces + result }
+
+  // **In time.**
+  claim if succeeds {
+    every piece in result { piece.is_in_time(scanned, before.saw) }
+  }
+
+  // **Quantity.**
+  claim if succeeds { counts_down(before.lines, result, @cutter.lines) }
+
   if slice.length <= 0 { fail :no_length }
   if slice.length > @cutter.saw.longest_slice { fail :too_long }
   if slice.width < 0 { fail :negative_width }
@@ -35,10 +77,13 @@ export fn Chooser.push(edit self, slice: Slice) -> List<Piece> fails BadSlice {
 
   first_new = @cutter.pieces.size
   @cutter.add(slice)
+  spec scanned_in = @cutter
 
   // Only a plan's first part is committed, since more of the board may show a better use for the
   // rest.
   while @cutter.is_due() {
+    invariant @cutter.has_only_added_to(scanned_in)
+
     line = plan(@cutter).lines.first() else panic("a part that's due has been seen whole")
     @cutter.cut(line)
   }
@@ -49,10 +94,36 @@ export fn Chooser.push(edit self, slice: Slice) -> List<Piece> fails BadSlice {
 // Ends the board, and returns the rest of its pieces. Call it straight after the last slice, since
 // its first cut may be close to the saw. The next slice begins a new board.
 export fn Chooser.finish(edit self) -> List<Piece> {
+  spec before = old @cutter
+  spec board = before.pieces + result
+
+  // **No defects.**
+  claim every piece in board { piece.is_good(before.lines, before.scan.history) }
+
+  // **It adds up.**
+  claim board.sum(piece => piece.length + piece.kerf()) == before.scan.length
+  claim tiles(board, before.scan.length)
+  claim every piece in board {
+    piece.fits_blade(before.saw.blade_width, piece.next_start() == before.scan.length)
+  }
+
+  // **In time.**
+  claim every piece in result { piece.is_in_time(before.scan.length, before.saw) }
+
+  // **Quantity.**
+  claim counts_down(before.lines, result, @cutter.lines)
+  claim @is_between_boards() and @cutter.saw == before.saw
+
   first_new = @cutter.pieces.size
   @cutter.end_scan()
   lines = plan(@cutter).lines
-  for line in lines { @cutter.cut(line) }
+  spec ended = @cutter
+  for line in lines {
+    invariant @cutter.has_only_added_to(ended)
+
+    @cutter.cut(line)
+  }
+
   @cutter.waste_rest()
 
   rest = copy @cutter.pieces[first_new..]

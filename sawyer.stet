@@ -13,7 +13,7 @@ pub data PartTooLong { index: Size, longest: Int }
 pub type BadSlice = no_length | too_long | negative_width | board_too_long
 
 // Cuts one order from one board after another.
-pub type Chooser { cutter: Cutter }
+pub type Chooser { pub readonly cutter: Cutter }
   claim not @cutter.has_ended and not @cutter.is_due()
 
 spec fn Chooser.is_between_boards(self) -> Bool {

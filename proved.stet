@@ -1,0 +1,83 @@
+// Claims about several calls, worded as the harm that must never happen. Nothing runs this file.
+
+import ./cutter { Piece, Saw, count_of, tiles }
+import ./sawyer { Chooser }
+import ./wood { Part, Slice }
+
+// Cuts an order from any number of boards. However bad the slices are, the workshop never gets more
+// of a part than it ordered, and it's told truly how many are still to come.
+pub fn cut_order(
+  saw: Saw,
+  order: [Part],
+  boards: [List<Slice>],
+  index: Size,
+) -> (List<Piece>, Int?) {
+  require index < order.size
+  claim if succeeds { count_of(index, result.0) <= order[index].quantity }
+  claim if succeeds {
+    result.1 is some(left) and count_of(index, result.0) + left == order[index].quantity
+  }
+
+  var chooser = Chooser.new(saw, order), pieces = List<Piece>()
+  for board in boards {
+    invariant chooser.remaining(index) is some(left)
+      and count_of(index, pieces) + left == order[index].quantity
+
+    for slice in board {
+      invariant chooser.remaining(index) is some(left)
+        and count_of(index, pieces) + left == order[index].quantity
+
+      pieces.append(chooser.push(slice) catch _ { continue })
+    }
+
+    pieces.append(chooser.finish())
+  }
+
+  (pieces, chooser.remaining(index))
+}
+
+// Cuts one board. No wood is lost or made up, and the blade never touches a part, whether that was
+// committed before the cut or after it.
+pub fn cut_board(saw: Saw, order: [Part], board: [Slice]) -> List<Piece> {
+  claim if succeeds {
+    result.sum(piece => piece.length + piece.kerf()) == board.sum(slice => slice.length)
+  }
+
+  claim if succeeds {
+    every piece in result {
+      every other in result { not cuts_into(piece, other, saw) }
+    }
+  }
+
+  var chooser = Chooser.new(saw, order), pieces = List<Piece>()
+  for at, slice in board {
+    invariant pieces == chooser.cutter.pieces and chooser.cutter.saw == saw
+    invariant chooser.cutter.scan.length == board[..at].sum(each => each.length)
+
+    pieces.append(chooser.push(slice))
+  }
+
+  pieces.append(chooser.finish())
+  proof blade_spares_parts(pieces, board.sum(slice => slice.length), saw)
+  pieces
+}
+
+proof fn blade_spares_parts(pieces: [Piece], end: Int, saw: Saw) {
+  require tiles(pieces, end)
+  require every piece in pieces { piece.fits_blade(saw.blade_width, piece.next_start() == end) }
+  claim every piece in pieces {
+    every other in pieces { not cuts_into(piece, other, saw) }
+  }
+
+  prove every i in 0..pieces.size {
+    every j in 0..i { pieces[j].next_start() <= pieces[i].start }
+  }
+}
+
+// Whether the blade overlaps `other`, which is a part, as it makes the cut after `piece`.
+spec fn cuts_into(piece: Piece, other: Piece, saw: Saw) -> Bool {
+  cut = piece.cut else return false
+  other.kind is :part(_)
+    and cut.at < other.start + other.length
+    and other.start < cut.at + saw.blade_width
+}

@@ -1,0 +1,149 @@
+// Runs the library beside a slow model of the rules, which looks at a board one unit at a time. It
+// shares none of the library's code.
+
+import random
+
+import ./cutter { Piece, Saw }
+import ./sawyer { Chooser }
+import ./wood { Defects, Grade, Part, Slice }
+
+type Model {
+  saw: Saw,
+  order: List<Part>,
+  left: List<Int>,
+  // The slice that each unit of the board was in.
+  units: List<Slice> = [],
+  // Where the next piece has to begin.
+  front: Int = 0,
+}
+
+table allows(grade: Grade, defects: Defects) -> Bool {
+  :clear  | _ => defects == Defects {}
+  :sound  | _ => not (defects.large_knot or defects.split or defects.rot)
+  :rustic | _ => not (defects.split or defects.rot)
+  :reject | _ => false
+}
+
+fn Model.fits(self, part: Part, start: Int, end: Int) -> Bool {
+  start + part.length <= end
+    and @units[start..start + part.length].all(
+      unit => unit.width >= part.width and allows(part.grade, unit.defects)
+    )
+}
+
+// Returns the most that the wood from `start` to `end` could be worth. Each unit is either wasted
+// or begins a part.
+fn Model.most_value(
+  self,
+  start: Int,
+  end: Int,
+  left: [Int],
+  edit known: Map<(Int, List<Int>), Int>,
+) -> Int {
+  if start >= end { return 0 }
+  key = (start, copy left)
+  if known.get(key) is some(value) { return value }
+
+  var most = @most_value(start + 1, end, left, edit known)
+  for index, part in @order {
+    if left[index] == 0 or not @fits(part, start, end) { continue }
+
+    var fewer = copy left
+    fewer[index] -= 1
+    rest = @most_value(start + part.length + @saw.blade_width, end, fewer, edit known)
+    most = max(most, part.value + rest)
+  }
+
+  known[key] = most
+  most
+}
+
+// Checks the pieces that one call committed, when parts could reach as far as `end`.
+fn Model.commit(edit self, pieces: [Piece], end: Int) {
+  var known = Map<(Int, List<Int>), Int>()
+  var possible = if pieces.is_empty() { 0 } else { @most_value(@front, end, @left, edit known) }
+  for piece in pieces {
+    expect piece.start == @front
+    @front += piece.length
+    if piece.cut is some(cut) {
+      expect cut.at >= @units.size - @saw.distance
+      expect cut.kerf == min(cut.at + @saw.blade_width, @units.size) - max(cut.at, piece.start)
+      @front += cut.kerf
+    }
+
+    if piece.kind is :part(index) {
+      part = @order[index]
+      expect piece.length == part.length and @fits(part, piece.start, end) and @left[index] > 0
+      @left[index] -= 1
+      possible -= part.value
+    }
+  }
+
+  // What was committed has cost none of the value that could be seen.
+  if not pieces.is_empty() {
+    expect possible == @most_value(@front, end, @left, edit known)
+  }
+}
+
+fn random_part(edit rng: random.Rng, longest: Int) -> Part {
+  Part {
+    length: 1 + rng.below(longest),
+    width: 1 + rng.below(3),
+    grade: Grade.all[rng.below(3)],
+    value: 1 + rng.below(20),
+    quantity: if rng.below(5) == 0 { 99 } else { rng.below(5) },
+  }
+}
+
+fn random_slice(edit rng: random.Rng, saw: Saw, rarity: Int) -> Slice {
+  Slice {
+    length: 1 + rng.below(saw.longest_slice),
+    width: if rng.below(rarity) == 0 { rng.below(3) } else { 3 + rng.below(3) },
+    defects: Defects {
+      stain: rng.below(rarity) == 0,
+      small_knot: rng.below(rarity) == 0,
+      large_knot: rng.below(rarity) == 0,
+      split: rng.below(2 * rarity) == 0,
+      rot: rng.below(2 * rarity) == 0,
+    },
+  }
+}
+
+fn run_random_job(seed: u64) {
+  var rng = random.new(seed)
+  blade_width = 1 + rng.below(3)
+  longest_slice = 1 + rng.below(4)
+  longest_part = 2 + rng.below(14)
+  spare = rng.below(3) * rng.below(10)
+  saw = Saw {
+    blade_width,
+    longest_slice,
+    distance: longest_part + 2 * blade_width + longest_slice + spare,
+  }
+
+  var order = List<Part>()
+  for _ in 0..1 + rng.below(4) { order.push(random_part(edit rng, longest_part)) }
+
+  var chooser = Chooser.new(saw, order)
+  var model = Model { saw, order, left: order.map(part => part.quantity) }
+  for _ in 0..3 {
+    rarity = 5 + rng.below(60)
+    for _ in 0..rng.below(35) {
+      slice = random_slice(edit rng, saw, rarity)
+      model.units.grow_by(slice.length, slice)
+      model.commit(chooser.push(slice), model.units.size - blade_width)
+    }
+
+    model.commit(chooser.finish(), model.units.size)
+    expect model.front == model.units.size
+    for index, left in model.left { expect chooser.remaining(index) == left }
+    expect chooser.is_filled() == model.left.all(left => left == 0)
+
+    model.units.clear()
+    model.front = 0
+  }
+}
+
+test "each commitment keeps the rules, and begins a most valuable plan" (seed: u64) {
+  run_random_job(seed)
+}

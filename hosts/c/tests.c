@@ -1,0 +1,70 @@
+// Tests what only a C caller can do, such as passing values that Stet's types rule out.
+#include <stdio.h>
+#include <stdlib.h>
+
+#include "sawyer.h"
+
+#define EXPECT(condition) \
+  do { if (!(condition)) { printf("tests.c:%d: failed: %s\n", __LINE__, #condition); exit(1); } } while (0)
+
+static const sawyer_Saw saw = {.blade_width = 4, .distance = 3000, .longest_slice = 10};
+static const sawyer_Part rail = {.length = 2400, .width = 140, .grade = sawyer_Grade_clear, .value = 100, .quantity = 1};
+
+static bool is_rejected(sawyer_Saw with_saw, sawyer_Part part) {
+  sawyer_Heap heap = {0};
+  sawyer_ChooserOrPartTooLong made;
+  sawyer_TryStatus status = sawyer_try_Chooser_new(&heap, &with_saw, (sawyer_PartSlice){&part, 1}, &made);
+  sawyer_free_heap(&heap);
+  return status != sawyer_RETURNED;
+}
+
+static void values_out_of_range_are_rejected(void) {
+  EXPECT(!is_rejected(saw, rail));
+  EXPECT(is_rejected((sawyer_Saw){.blade_width = 0, .distance = 3000, .longest_slice = 10}, rail));
+  EXPECT(is_rejected((sawyer_Saw){.blade_width = 4, .distance = INT64_MAX, .longest_slice = 10}, rail));
+
+  sawyer_Part bad[] = {rail, rail, rail, rail, rail};
+  bad[0].length = 0;
+  bad[1].grade = sawyer_Grade_reject;
+  bad[2].grade = 200;
+  bad[3].value = 0;
+  bad[4].quantity = -1;
+  for (size_t i = 0; i < sizeof bad / sizeof *bad; i++) EXPECT(is_rejected(saw, bad[i]));
+}
+
+static void a_part_that_is_too_long_is_named(void) {
+  sawyer_Part order[] = {rail, rail};
+  order[1].length = sawyer_Saw_longest_part(&saw) + 1;
+  sawyer_ChooserOrPartTooLong made = sawyer_Chooser_new(&saw, (sawyer_PartSlice){order, 2});
+  EXPECT(made.kind == sawyer_ChooserOrPartTooLong_failed);
+  EXPECT(made.failed.index == 1 && made.failed.longest == 2982);
+}
+
+static void a_chooser_outlives_its_order_and_a_bad_slice(void) {
+  sawyer_Part part = rail;
+  sawyer_ChooserOrPartTooLong made = sawyer_Chooser_new(&saw, (sawyer_PartSlice){&part, 1});
+  EXPECT(made.kind == sawyer_ChooserOrPartTooLong_ok);
+  part.length = 1;
+
+  for (int i = 0; i < 240; i++) {
+    sawyer_PieceListOrBadSlice pushed = sawyer_Chooser_push(&made.ok, &(sawyer_Slice){.length = INT64_MAX});
+    EXPECT(pushed.kind == sawyer_PieceListOrBadSlice_failed && pushed.failed == sawyer_BadSlice_too_long);
+
+    pushed = sawyer_Chooser_push(&made.ok, &(sawyer_Slice){.length = 10, .width = 140});
+    EXPECT(pushed.kind == sawyer_PieceListOrBadSlice_ok && pushed.ok.size == 0);
+    sawyer_drop_PieceList(&pushed.ok);
+  }
+
+  sawyer_PieceList pieces = sawyer_Chooser_finish(&made.ok);
+  EXPECT(pieces.size == 1 && pieces.data[0].kind.kind == sawyer_Kind_part);
+  EXPECT(pieces.data[0].length == 2400 && !pieces.data[0].cut.is_some);
+  EXPECT(sawyer_Chooser_is_filled(&made.ok) && !sawyer_Chooser_remaining(&made.ok, -1).is_some);
+  sawyer_drop_PieceList(&pieces);
+  sawyer_drop_Chooser(&made.ok);
+}
+
+int main(void) {
+  values_out_of_range_are_rejected();
+  a_part_that_is_too_long_is_named();
+  a_chooser_outlives_its_order_and_a_bad_slice();
+}

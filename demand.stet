@@ -22,6 +22,12 @@ pub fn Demand.first_start(self, position: Int) -> Int? {
   max(starts.first, position)
 }
 
+// Returns the last place that the part can begin, at `position` or before it.
+pub fn Demand.last_start(self, position: Int) -> Int? {
+  starts = try @starts.last_where(each => each.first <= position)
+  min(starts.last, position)
+}
+
 // Returns whether this part is worth more for its length than the other.
 pub fn Demand.is_denser_than(self, other: Demand) -> Bool {
   @value * other.span > other.value * @span

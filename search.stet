@@ -4,6 +4,7 @@
 // sequence of parts. The search extends one depth first, most promising part first, and drops any
 // that can't beat the best so far.
 
+import ./ceiling { Ceiling }
 import ./demand { Demand }
 
 // `lines` has the order line of each part, along the board.
@@ -17,7 +18,13 @@ pub data Plan { lines: List<Size>, value: Int }
 // without this a rail could be put off behind one support after another.
 pub fn best_plan(take demands: List<Demand>, start: Int, end: Int) -> Plan {
   demands.sort_with((a, b) => a.is_denser_than(b))
-  var search = Search { left: demands.map(demand => demand.quantity), demands, end }
+  var search = Search {
+    left: demands.map(demand => demand.quantity),
+    ceiling: Ceiling.new(demands, end),
+    demands,
+    end,
+  }
+
   search.run(start)
   Plan {
     lines: search.best_path.map(index => search.demands[index].line),
@@ -50,6 +57,7 @@ type Search {
   // These are sorted with the most value for their length first.
   demands: List<Demand>,
   end: Int,
+  ceiling: Ceiling,
   // The current plan as indexes into `demands`, and how many of each it leaves uncut.
   path: List<Size> = [],
   left: List<Int>,
@@ -103,7 +111,7 @@ fn Search.branch_from(edit self, position: Int, so_far: Score?) -> Bool {
     before = so_far else Score { value: 0, first_start: start, first_demand: index }
     score = Score { ..before, value: before.value + demand.value }
     after = start + demand.span
-    ceiling = score.value + @most_from(after, index)
+    ceiling = score.value + min(@ceiling.at(after), @most_from(after, index))
     branch = Branch { depth: @path.size, demand: index, position: after, score, ceiling }
     if branch.best_case().beats(@best) { @branches.push(branch) }
   }

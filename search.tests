@@ -91,3 +91,20 @@ test "a plan fits, and is worth as much as any other" (seed: u64) {
   expect worth(plan, demands) == plan.value
   expect plan.value == most_value(demands, edit left, 0)
 }
+
+test "the best plan is the same in a unit that's too fine for the ceiling to follow" (seed: u64) {
+  demands = random_demands(seed)
+  scale = 100_003
+  fine = demands.map(demand => Demand {
+    ..demand,
+    span: demand.span * scale,
+    starts: demand.starts.map(each => Starts {
+      first: each.first * scale,
+      last: each.last * scale,
+    }),
+  })
+
+  plan = best_plan(fine, 0, board_end * scale)
+  expect worth(plan, fine) == plan.value
+  expect plan.value == best_plan(demands, 0, board_end).value
+}

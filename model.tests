@@ -15,6 +15,7 @@ type Model {
   units: List<Slice> = [],
   // Where the next piece has to begin.
   front: Int = 0,
+  hurried_plans: Int = 0,
 }
 
 table allows(grade: Grade, defects: Defects) -> Bool {
@@ -59,7 +60,10 @@ fn Model.most_value(
 }
 
 // Checks the pieces that one call committed, when parts could reach as far as `end`.
-fn Model.commit(edit self, pieces: [Piece], end: Int) {
+fn Model.commit(edit self, pieces: [Piece], end: Int, hurried_plans: Int) {
+  is_hurried = hurried_plans > @hurried_plans
+  @hurried_plans = hurried_plans
+
   var known = Map<(Int, List<Int>), Int>()
   var possible = if pieces.is_empty() { 0 } else { @most_value(@front, end, @left, edit known) }
   for piece in pieces {
@@ -79,8 +83,8 @@ fn Model.commit(edit self, pieces: [Piece], end: Int) {
     }
   }
 
-  // What was committed has cost none of the value that could be seen.
-  if not pieces.is_empty() {
+  // What was committed has cost none of the value that could be seen, unless the library said so.
+  if not pieces.is_empty() and not is_hurried {
     expect possible == @most_value(@front, end, @left, edit known)
   }
 }
@@ -109,7 +113,8 @@ fn random_slice(edit rng: random.Rng, saw: Saw, rarity: Int) -> Slice {
   }
 }
 
-fn run_random_job(seed: u64) {
+// Returns how many plans were hurried.
+fn run_random_job(seed: u64, search_limit: Size) -> Int {
   var rng = random.new(seed)
   blade_width = 1 + rng.below(3)
   longest_slice = 1 + rng.below(4)
@@ -124,17 +129,19 @@ fn run_random_job(seed: u64) {
   var order = List<Part>()
   for _ in 0..1 + rng.below(4) { order.push(random_part(edit rng, longest_part)) }
 
-  var chooser = Chooser.new(saw, order)
+  var chooser = Chooser.new(saw, order, search_limit)
   var model = Model { saw, order, left: order.map(part => part.quantity) }
   for _ in 0..3 {
     rarity = 5 + rng.below(60)
     for _ in 0..rng.below(35) {
       slice = random_slice(edit rng, saw, rarity)
       model.units.grow_by(slice.length, slice)
-      model.commit(chooser.push(slice), model.units.size - blade_width)
+      pieces = chooser.push(slice)
+      model.commit(pieces, model.units.size - blade_width, chooser.hurried_plans())
     }
 
-    model.commit(chooser.finish(), model.units.size)
+    rest = chooser.finish()
+    model.commit(rest, model.units.size, chooser.hurried_plans())
     expect model.front == model.units.size
     for index, left in model.left { expect chooser.remaining(index) == left }
     expect chooser.is_filled() == model.left.all(left => left == 0)
@@ -142,8 +149,14 @@ fn run_random_job(seed: u64) {
     model.units.clear()
     model.front = 0
   }
+
+  model.hurried_plans
 }
 
 test "each commitment keeps the rules, and begins a most valuable plan" (seed: u64) {
-  run_random_job(seed)
+  expect run_random_job(seed, 1 << 56) == 0
+}
+
+test "a search that's cut short keeps the rules, and says when it may have lost value" (seed: u64) {
+  _ = run_random_job(seed, each(0, 30))
 }

@@ -13,14 +13,20 @@ pub data PartTooLong { index: Size, longest: Int }
 pub type BadSlice = no_length | too_long | negative_width | board_too_long
 
 // Cuts one order from one board after another.
-pub type Chooser { pub readonly cutter: Cutter }
+pub type Chooser { pub readonly cutter: Cutter, search_limit: Size, hurried_plans: Int = 0 }
   claim not @cutter.has_ended and not @cutter.is_due()
 
 spec fn Chooser.is_between_boards(self) -> Bool {
   @cutter.scan.length == 0 and @cutter.scan.history.is_empty() and @cutter.pieces.is_empty()
 }
 
-export fn Chooser.new(saw: Saw, order: [Part]) -> Chooser fails PartTooLong {
+// A limit that orders of up to 100 lines seldom reach. It takes about 10 ms when they do.
+export const default_search_limit = 200_000
+
+// `search_limit` is how many placings of a part one plan may try before it settles for the best so
+// far. The board doesn't wait, and a few orders would take seconds to search in full.
+export fn Chooser.new(saw: Saw, order: [Part], search_limit: Size = default_search_limit) -> Chooser
+    fails PartTooLong {
   claim fails == order.any(part => part.length > saw.longest_part())
   claim if succeeds { result.is_between_boards() and result.cutter.saw == saw }
   claim if succeeds {
@@ -35,7 +41,7 @@ export fn Chooser.new(saw: Saw, order: [Part]) -> Chooser fails PartTooLong {
     fail PartTooLong { index, longest }
   }
 
-  Chooser { cutter: Cutter.new(saw, order) }
+  Chooser { cutter: Cutter.new(saw, order), search_limit }
 }
 
 // Takes the board's next slice, and returns the pieces that are now committed, in order along the
@@ -84,7 +90,8 @@ export fn Chooser.push(edit self, slice: Slice) -> List<Piece> fails BadSlice {
   while @cutter.is_due() {
     invariant @cutter.has_only_added_to(scanned_in)
 
-    line = plan(@cutter).lines.first() else panic("a part that's due has been seen whole")
+    line = plan(@cutter, @search_limit, edit @hurried_plans).first()
+      else panic("a part that's due has been seen whole")
     @cutter.cut(line)
   }
 
@@ -116,7 +123,7 @@ export fn Chooser.finish(edit self) -> List<Piece> {
 
   first_new = @cutter.pieces.size
   @cutter.end_scan()
-  lines = plan(@cutter).lines
+  lines = plan(@cutter, @search_limit, edit @hurried_plans)
   spec ended = @cutter
   for line in lines {
     invariant @cutter.has_only_added_to(ended)
@@ -138,8 +145,12 @@ export fn Chooser.remaining(self, index: Int) -> Quantity? { @cutter.lines.get(i
 // Returns whether every part that was ordered has been committed.
 export fn Chooser.is_filled(self) -> Bool { @cutter.lines.all(line => line.remaining == 0) }
 
-// Plans the wood that's been seen and isn't committed yet.
-fn plan(cutter: Cutter) -> search.Plan {
+// Returns how many plans have reached the search limit. They keep every rule, but may not have been
+// the most valuable.
+export fn Chooser.hurried_plans(self) -> Int { @hurried_plans }
+
+// Plans the wood that's been seen and isn't committed yet, and returns the order line of each part.
+fn plan(cutter: Cutter, search_limit: Size, edit hurried_plans: Int) -> List<Size> {
   blade_width = cutter.saw.blade_width
   end = cutter.usable_end()
   var demands = List<Demand>()
@@ -155,5 +166,7 @@ fn plan(cutter: Cutter) -> search.Plan {
     })
   }
 
-  search.best_plan(demands, cutter.scan.front, end + blade_width)
+  best = search.best_plan(demands, cutter.scan.front, end + blade_width, search_limit)
+  if best.is_hurried { hurried_plans += 1 }
+  best.lines
 }

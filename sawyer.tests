@@ -113,3 +113,16 @@ test "a slice that's refused adds nothing to the board" {
   expect chooser.push(Slice { length: 10, width: -1 }) fails :negative_width
   expect chooser.finish().is_empty()
 }
+
+test "a plan that reaches the search limit is counted" {
+  // The most promising start is with the short part, because two of those would be best.
+  order = [Part { ..support, length: 1000, value: 60, quantity: 1 }, Part { ..rail, value: 70 }]
+
+  var patient = Chooser.new(saw, order)
+  expect parts_in(patient.feed(2400) + patient.finish()) == [(1, 0)]
+  expect patient.hurried_plans() == 0
+
+  var hurried = Chooser.new(saw, order, search_limit: 0)
+  expect parts_in(hurried.feed(2400) + hurried.finish()) == [(0, 0)]
+  expect hurried.hurried_plans() == 1
+}

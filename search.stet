@@ -7,8 +7,9 @@
 import ./ceiling { Ceiling }
 import ./demand { Demand }
 
-// `lines` has the order line of each part, along the board.
-pub data Plan { lines: List<Size>, value: Int }
+// `lines` has the order line of each part, along the board. A plan `is_hurried` if the search
+// reached its limit, so that there may be a better one.
+pub data Plan { lines: List<Size>, value: Int, is_hurried: Bool }
 
 // Returns a most valuable plan for the wood from `start` to `end`, where `end` allows for the last
 // part's cut.
@@ -16,7 +17,15 @@ pub data Plan { lines: List<Size>, value: Int }
 // Of equal plans, it chooses the one whose first part begins soonest, and then the one whose first
 // part is worth most for its length. While a board is arriving only that first part is cut, so
 // without this a rail could be put off behind one support after another.
-pub fn best_plan(take demands: List<Demand>, start: Int, end: Int) -> Plan {
+//
+// Once it has a plan and has tried `limit` placings of a part, it returns the best that it has
+// found.
+pub fn best_plan(
+  take demands: List<Demand>,
+  start: Int,
+  end: Int,
+  limit: Int = Int.max_value(),
+) -> Plan {
   demands.sort_with((a, b) => a.is_denser_than(b))
   var search = Search {
     left: demands.map(demand => demand.quantity),
@@ -25,10 +34,11 @@ pub fn best_plan(take demands: List<Demand>, start: Int, end: Int) -> Plan {
     end,
   }
 
-  search.run(start)
+  is_complete = search.run(start, limit)
   Plan {
     lines: search.best_path.map(index => search.demands[index].line),
     value: search.best.value,
+    is_hurried: not is_complete,
   }
 }
 
@@ -67,12 +77,15 @@ type Search {
   tried: Map<List<Int>, Branch> = Map(),
   best: Score = Score { value: 0, first_start: 0, first_demand: 0 },
   best_path: List<Size> = [],
+  placings: Int = 0,
 }
 
-fn Search.run(edit self, start: Int) {
+// Returns false if it gave up at the limit.
+fn Search.run(edit self, start: Int, limit: Int) -> Bool {
   _ = @branch_from(start, none)
   while @branches.pop() is some(branch) {
     if not branch.best_case().beats(@best) { continue }
+    if @placings >= limit and not @best_path.is_empty() { return false }
 
     @move_to(branch)
     if @is_repeat(branch) { continue }
@@ -84,6 +97,8 @@ fn Search.run(edit self, start: Int) {
       @best_path = @path
     }
   }
+
+  true
 }
 
 fn Search.move_to(edit self, branch: Branch) {
@@ -103,6 +118,7 @@ fn Search.is_repeat(self, branch: Branch) -> Bool {
 // might lead to a better plan. Returns whether there were any.
 fn Search.branch_from(edit self, position: Int, so_far: Score?) -> Bool {
   first_new = @branches.size
+  @placings += @demands.size
   for index in 0..@demands.size {
     if @left[index] == 0 { continue }
     demand = @demands[index]

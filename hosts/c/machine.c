@@ -83,7 +83,7 @@ static void run_board(sawyer_Chooser *chooser, const Board *board) {
 
 int main(void) {
   sawyer_ChooserOrPartTooLong made;
-  check(sawyer_try_Chooser_new(&heap, &saw, (sawyer_PartSlice){order, COUNT(order)}, &made));
+  check(sawyer_try_Chooser_new(&heap, &saw, (sawyer_PartSlice){order, COUNT(order)}, sawyer_default_search_limit, &made));
   if (made.kind == sawyer_ChooserOrPartTooLong_failed) stop_feed("a part is too long for this saw");
 
   for (size_t i = 0; i < COUNT(boards) && !sawyer_Chooser_is_filled(&made.ok); i++) {

@@ -13,7 +13,7 @@ static const sawyer_Part rail = {.length = 2400, .width = 140, .grade = sawyer_G
 static bool is_rejected(sawyer_Saw with_saw, sawyer_Part part) {
   sawyer_Heap heap = {0};
   sawyer_ChooserOrPartTooLong made;
-  sawyer_TryStatus status = sawyer_try_Chooser_new(&heap, &with_saw, (sawyer_PartSlice){&part, 1}, &made);
+  sawyer_TryStatus status = sawyer_try_Chooser_new(&heap, &with_saw, (sawyer_PartSlice){&part, 1}, sawyer_default_search_limit, &made);
   sawyer_free_heap(&heap);
   return status != sawyer_RETURNED;
 }
@@ -35,14 +35,14 @@ static void values_out_of_range_are_rejected(void) {
 static void a_part_that_is_too_long_is_named(void) {
   sawyer_Part order[] = {rail, rail};
   order[1].length = sawyer_Saw_longest_part(&saw) + 1;
-  sawyer_ChooserOrPartTooLong made = sawyer_Chooser_new(&saw, (sawyer_PartSlice){order, 2});
+  sawyer_ChooserOrPartTooLong made = sawyer_Chooser_new(&saw, (sawyer_PartSlice){order, 2}, sawyer_default_search_limit);
   EXPECT(made.kind == sawyer_ChooserOrPartTooLong_failed);
   EXPECT(made.failed.index == 1 && made.failed.longest == 2982);
 }
 
 static void a_chooser_outlives_its_order_and_a_bad_slice(void) {
   sawyer_Part part = rail;
-  sawyer_ChooserOrPartTooLong made = sawyer_Chooser_new(&saw, (sawyer_PartSlice){&part, 1});
+  sawyer_ChooserOrPartTooLong made = sawyer_Chooser_new(&saw, (sawyer_PartSlice){&part, 1}, sawyer_default_search_limit);
   EXPECT(made.kind == sawyer_ChooserOrPartTooLong_ok);
   part.length = 1;
 

@@ -10,8 +10,17 @@ data Step { position: Int, value: Int }
 // length. Positions fall from one step to the next, and values rise.
 pub type Ceiling { steps: List<Step> }
 
-pub fn Ceiling.new(demands: [Demand], end: Int) -> Ceiling {
-  grain = grain_for(demands, end)
+// Positions are rounded up to one of about this many, so that a fine unit of length costs little
+// more time than millimeters do. That can only raise the ceiling, so the search still finds the
+// best plan.
+const resolution = 8192
+
+// Returns none if no part fits, or if one is so short that it would be lost in the rounding.
+pub fn Ceiling.new(demands: [Demand], end: Int) -> Ceiling? {
+  first = try demands.filter_map(demand => demand.first_start(0)).min()
+  grain = (end - first).ceil_div(resolution)
+  if demands.any(demand => demand.span < grain) { return none }
+
   var steps: List<Step> = [Step { position: end.round_up(grain), value: 0 }]
 
   // For each demand, the first step that its part could go in front of, and add something.
@@ -23,29 +32,18 @@ pub fn Ceiling.new(demands: [Demand], end: Int) -> Ceiling {
       while steps[bases[index]].value + demand.value <= highest { bases[index] += 1 }
       base = steps[bases[index]]
       start = demand.last_start(base.position - demand.span) else continue
-      position = start.round_up(grain)
-      if next is some(found) and found.position >= position { continue }
-      next = Step { position, value: base.value + demand.value }
+      step = Step { position: start.round_up(grain), value: base.value + demand.value }
+      if next is some(found) and (found.position, found.value) >= (step.position, step.value) {
+        continue
+      }
+
+      next = step
     }
 
     steps.push(next else break)
   }
 
   Ceiling { steps }
-}
-
-// Positions are rounded up to one of about this many, so that a fine unit of length costs no more
-// time than millimeters do. That can only raise the ceiling, so the search still finds the best
-// plan.
-const resolution = 8192
-
-// Returns what to round positions to. Every part has to move the position, or the steps would never
-// end.
-fn grain_for(demands: [Demand], end: Int) -> Int {
-  start = demands.filter_map(demand => demand.first_start(0)).min() else return 1
-  var grain = (end - start).ceil_div(resolution)
-  for demand in demands { grain = min(grain, demand.span) }
-  grain
 }
 
 // Returns the most that the wood from `position` on could be worth.

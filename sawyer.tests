@@ -1,5 +1,5 @@
 import ./cutter { Cut }
-import ./wood { Defects }
+import ./wood { Defects, max_length }
 
 // These are in millimeters.
 const saw = Saw { blade_width: 4, distance: 3000, longest_slice: 10 }
@@ -125,4 +125,26 @@ test "a plan that reaches the search limit is counted" {
   var hurried = Chooser.new(saw, order, search_limit: 0)
   expect parts_in(hurried.feed(2400) + hurried.finish()) == [(0, 0)]
   expect hurried.hurried_plans() == 1
+}
+
+test "the largest and smallest numbers can be used together" {
+  huge_saw = Saw { blade_width: 1, distance: max_length, longest_slice: max_length / 2 }
+  huge = Part {
+    length: max_length / 2 - 2,
+    width: max_length,
+    grade: :clear,
+    value: 1_000_000_000,
+    quantity: Int.max_value(),
+  }
+
+  tiny = Part { length: 1, width: 1, grade: :clear, value: 1_000_000_000, quantity: 2 }
+
+  var chooser = Chooser.new(huge_saw, [huge, tiny]), pieces = List<Piece>()
+  for _ in 0..40 {
+    pieces.append(chooser.push(Slice { length: max_length / 2, width: Int.max_value() }))
+  }
+
+  pieces.append(chooser.finish())
+  expect chooser.remaining(0) == Int.max_value() - 40 and chooser.remaining(1) == 0
+  expect pieces.last() == Piece { start: 19_999_999_964, length: 36, kind: :waste, cut: none }
 }

@@ -67,7 +67,7 @@ type Search {
   // These are sorted with the most value for their length first.
   demands: List<Demand>,
   end: Int,
-  ceiling: Ceiling,
+  ceiling: Ceiling?,
   // The current plan as indexes into `demands`, and how many of each it leaves uncut.
   path: List<Size> = [],
   left: List<Int>,
@@ -127,7 +127,7 @@ fn Search.branch_from(edit self, position: Int, so_far: Score?) -> Bool {
     before = so_far else Score { value: 0, first_start: start, first_demand: index }
     score = Score { ..before, value: before.value + demand.value }
     after = start + demand.span
-    ceiling = score.value + min(@ceiling.at(after), @most_from(after, index))
+    ceiling = score.value + @most_from(after, index)
     branch = Branch { depth: @path.size, demand: index, position: after, score, ceiling }
     if branch.best_case().beats(@best) { @branches.push(branch) }
   }
@@ -136,9 +136,15 @@ fn Search.branch_from(edit self, position: Int, so_far: Score?) -> Bool {
   @branches.size > first_new
 }
 
-// Returns a limit on what the wood from `position` is worth, once one more of `taken` is cut. It
-// supposes that the wood is perfect, and that a fraction of a part is worth having.
+// Returns a limit on what the wood from `position` is worth, once one more of `taken` is cut. One
+// of its two limits knows the defects, and the other knows the quantities.
 fn Search.most_from(self, position: Int, taken: Size) -> Int {
+  if_perfect = @most_if_perfect(position, taken)
+  if @ceiling is some(ceiling) { min(ceiling.at(position), if_perfect) } else { if_perfect }
+}
+
+// This supposes that the wood has no defects, and that a fraction of a part is worth having.
+fn Search.most_if_perfect(self, position: Int, taken: Size) -> Int {
   var room = @end - position, total = 0
   for index, demand in @demands {
     count = @left[index] - Int(index == taken)

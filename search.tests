@@ -108,3 +108,7 @@ test "the best plan is the same in a unit that's too fine for the ceiling to fol
   expect worth(plan, fine) == plan.value
   expect plan.value == best_plan(demands, 0, board_end).value
 }
+
+test "parts that are far shorter than the wood are all planned" {
+  expect best_plan([anywhere(0, 2, 1, 99_999, 100_000)], 0, 100_000).value == 50_000
+}

@@ -15,3 +15,6 @@ dist/tests
 compile machine
 dist/machine > dist/machine.txt
 diff hosts/c/machine.txt dist/machine.txt
+
+compile load
+dist/load

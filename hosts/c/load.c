@@ -1,0 +1,173 @@
+// Runs thousands of random boards through the built library, checks the rules on every piece, and
+// prints how long the calls took.
+#include <stdio.h>
+#include <stdlib.h>
+#include <time.h>
+
+#include "sawyer.h"
+
+#define EXPECT(condition) \
+  do { if (!(condition)) { printf("load.c:%d: failed: %s\n", __LINE__, #condition); exit(1); } } while (0)
+
+enum { MAX_LINES = 100, MAX_BOARD_MM = 6000, BOARDS = 1000 };
+
+typedef struct {
+  const char *name;
+  int lines, most_of_each;
+  int units_per_mm;
+  int distance_mm;
+  int mm_between_defects;
+  bool is_priced_by_length;  // Many plans are then nearly equal, which makes the search hard.
+  bool may_be_hurried;
+} Load;
+
+static const Load loads[] = {
+  {"6 lines", 6, 200, 1, 3500, 700, false, false},
+  {"30 lines", 30, 40, 1, 3500, 700, false, false},
+  {"30 lines, whole boards", 30, 40, 1, 7000, 700, false, false},
+  {"30 lines, 1 to 3 of each", 30, 3, 10, 7000, 700, false, true},
+  {"the same, flawless", 30, 3, 10, 7000, 1000000, false, false},
+  {"100 lines, 1 to 3 of each", 100, 3, 10, 7000, 700, false, true},
+  {"the same, by length, in um", 100, 3, 1000, 7000, 3000, true, true},
+};
+
+typedef struct {
+  const Load *load;
+  sawyer_Saw saw;
+  sawyer_Part order[MAX_LINES];
+  int64_t left[MAX_LINES];
+  sawyer_Slice slices[MAX_BOARD_MM];  // Each is a millimeter long.
+  int64_t scanned, front;
+  double total_ms, slowest_ms;
+} Job;
+
+static int64_t below(int64_t limit) {
+  static uint64_t state = 1;
+  state = state * 6364136223846793005u + 1442695040888963407u;
+  return (int64_t)(state >> 33) % limit;
+}
+
+static double now_ms(void) {
+  struct timespec time;
+  clock_gettime(CLOCK_THREAD_CPUTIME_ID, &time);
+  return (double)time.tv_sec * 1e3 + (double)time.tv_nsec / 1e6;
+}
+
+static void make_order(Job *job) {
+  int64_t mm = job->load->units_per_mm;
+  for (int i = 0; i < job->load->lines; i++) {
+    sawyer_Part *part = &job->order[i];
+    part->length = 250 * mm + below((below(3) ? 700 : 2700) * mm);
+    part->width = (80 + 30 * below(3)) * mm;
+    part->grade = (sawyer_Grade)below(3);
+    part->value = job->load->is_priced_by_length ? part->length : part->length / mm * (8 - 2 * part->grade + below(4));
+    part->quantity = job->left[i] = 1 + below(job->load->most_of_each);
+  }
+}
+
+// Returns the number of slices.
+static int make_board(Job *job) {
+  int64_t mm = job->load->units_per_mm, width = 120 + below(50);
+  int count = 3000 + (int)below(MAX_BOARD_MM - 3000 + 1), defect_end = 0;
+  sawyer_Defects defects = {0};
+  for (int i = 0; i < count; i++) {
+    if (i >= defect_end) defects = (sawyer_Defects){0};
+    if (below(job->load->mm_between_defects) == 0) {
+      int64_t kind = below(10);
+      defects = (sawyer_Defects){
+        .small_knot = kind < 5, .large_knot = kind == 5 || kind == 6, .stain = kind == 7, .split = kind == 8, .rot = kind == 9,
+      };
+      defect_end = i + 5 + (int)below(60);
+    }
+    job->slices[i] = (sawyer_Slice){.length = mm, .width = width * mm + below(3 * mm), .defects = defects};
+  }
+  return count;
+}
+
+static void check_part(Job *job, const sawyer_Piece *piece) {
+  const sawyer_Part *part = &job->order[piece->kind.part];
+  EXPECT(piece->length == part->length && --job->left[piece->kind.part] >= 0);
+
+  int64_t mm = job->load->units_per_mm;
+  for (int64_t i = piece->start / mm; i * mm < piece->start + piece->length; i++) {
+    sawyer_Defects found = job->slices[i].defects;
+    EXPECT(job->slices[i].width >= part->width && !found.split && !found.rot);
+    EXPECT(!found.large_knot || part->grade == sawyer_Grade_rustic);
+    EXPECT(!(found.small_knot || found.stain) || part->grade != sawyer_Grade_clear);
+  }
+}
+
+static void check_pieces(Job *job, sawyer_PieceList *pieces) {
+  for (size_t i = 0; i < pieces->size; i++) {
+    const sawyer_Piece *piece = &pieces->data[i];
+    EXPECT(piece->start == job->front);
+    job->front += piece->length + (piece->cut.is_some ? piece->cut.value.kerf : 0);
+    EXPECT(job->front <= job->scanned);
+    EXPECT(!piece->cut.is_some || piece->cut.value.at >= job->scanned - job->saw.distance);
+    if (piece->kind.kind == sawyer_Kind_part) check_part(job, piece);
+  }
+  sawyer_drop_PieceList(pieces);
+}
+
+// Adds the time since `start`. Reading the clock costs more than most pushes do, so it's only read
+// around a run of calls that ends with the one that plans.
+static void add_time(Job *job, double start) {
+  double taken = now_ms() - start;
+  job->total_ms += taken;
+  if (taken > job->slowest_ms) job->slowest_ms = taken;
+}
+
+static void run_board(Job *job, sawyer_Chooser *chooser) {
+  int count = make_board(job);
+  job->scanned = job->front = 0;
+  double start = now_ms();
+  for (int i = 0; i < count; i++) {
+    sawyer_PieceListOrBadSlice pushed = sawyer_Chooser_push(chooser, &job->slices[i]);
+    EXPECT(pushed.kind == sawyer_PieceListOrBadSlice_ok);
+    job->scanned += job->slices[i].length;
+    if (pushed.ok.size == 0) {
+      sawyer_drop_PieceList(&pushed.ok);
+      continue;
+    }
+    add_time(job, start);
+    check_pieces(job, &pushed.ok);
+    start = now_ms();
+  }
+
+  sawyer_PieceList rest = sawyer_Chooser_finish(chooser);
+  add_time(job, start);
+  check_pieces(job, &rest);
+  EXPECT(job->front == job->scanned);
+}
+
+// Each order gets boards until it's filled, or until it's had its share of them.
+static void run_load(const Load *load) {
+  static Job job;
+  int64_t mm = load->units_per_mm;
+  job = (Job){.load = load, .saw = {.blade_width = 4 * mm, .distance = load->distance_mm * mm, .longest_slice = mm}};
+
+  long long hurried = 0;
+  for (int boards = 0; boards < BOARDS;) {
+    make_order(&job);
+    sawyer_PartSlice order = {job.order, (size_t)load->lines};
+    sawyer_ChooserOrPartTooLong made = sawyer_Chooser_new(&job.saw, order, sawyer_default_search_limit);
+    EXPECT(made.kind == sawyer_ChooserOrPartTooLong_ok);
+
+    int share = load->lines * load->most_of_each / 8;
+    for (int i = 0; i < share && boards < BOARDS && !sawyer_Chooser_is_filled(&made.ok); i++, boards++) {
+      run_board(&job, &made.ok);
+    }
+
+    for (int i = 0; i < load->lines; i++) EXPECT(sawyer_Chooser_remaining(&made.ok, i).value == job.left[i]);
+    hurried += sawyer_Chooser_hurried_plans(&made.ok);
+    sawyer_drop_Chooser(&made.ok);
+  }
+
+  printf("%-28s %6.2f ms a board, slowest call %6.2f ms, %lld plans hurried\n", load->name,
+         job.total_ms / BOARDS, job.slowest_ms, hurried);
+  EXPECT(hurried == 0 || load->may_be_hurried);
+}
+
+int main(void) {
+  for (size_t i = 0; i < sizeof loads / sizeof *loads; i++) run_load(&loads[i]);
+}

@@ -211,6 +211,8 @@ pub fn Cutter.waste_rest(edit self) {
 }
 
 pub fn Cutter.next_board(edit self) {
+  claim not @has_ended and not @is_due()
+
   @scan = Scan.new(@lines.map(line => line.part))
   @pieces.clear()
   @has_ended = false

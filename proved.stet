@@ -24,9 +24,6 @@ pub fn cut_order(
       and count_of(index, pieces) + left == order[index].quantity
 
     for slice in board {
-      invariant chooser.remaining(index) is some(left)
-        and count_of(index, pieces) + left == order[index].quantity
-
       pieces.append(chooser.push(slice) catch _ { continue })
     }
 

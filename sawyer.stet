@@ -134,6 +134,9 @@ export fn Chooser.finish(edit self) -> List<Piece> {
   @cutter.waste_rest()
 
   rest = copy @cutter.pieces[first_new..]
+
+  // This carries the Cutter's claims over to the caller's pieces, and keeps the proof quick.
+  prove @cutter.pieces == before.pieces + rest and @cutter.scan.front == before.scan.length
   @cutter.next_board()
   rest
 }

@@ -23,3 +23,19 @@ SPEC.md leaves these open. Each has the answer that the library gives today.
 5. Every cut is committed before it reaches the saw.
 6. Each part that's chosen begins a most valuable plan for the wood seen so far, unless the search
    reached the caller's limit.
+
+## Other rules that a user would notice
+- A part is chosen at the last slice before any wanted part's first cut could pass the saw. The
+  chosen part is then committed whole, with the waste before it, and counted off the order.
+- The longest part that can be ordered is `distance - longest_slice - 2 * blade_width`.
+- A plan only counts the wood that's been seen. It doesn't hold a part back for a later board.
+- Of equally valuable plans, the one whose first part begins soonest is used, and then the one whose
+  first part is worth most for its length.
+- A part may begin or end right at a defect, or at an end of the board. To keep a margin or square
+  an end, the scanner reports that wood as defective.
+- Nothing is ripped to width: a part is cut from any wood that's wide enough.
+- Waste isn't chopped up, however long it is. Once the order is filled, each board is one piece of
+  waste, with no cut.
+- An order can't be changed, and a committed part can't be put back, as after a jam. Make a new
+  chooser between boards, from what `remaining` says.
+- Lengths, widths and values in a saw or an order run from 1 to 1,000,000,000. A quantity may be 0.

@@ -212,6 +212,8 @@ pub fn Cutter.waste_rest(edit self) {
 
 pub fn Cutter.next_board(edit self) {
   claim not @has_ended and not @is_due()
+  claim @scan.length == 0 and @scan.history.is_empty() and @pieces.is_empty()
+  claim @saw == old @saw and counts_down(old @lines, [], @lines)
 
   @scan = Scan.new(@lines.map(line => line.part))
   @pieces.clear()

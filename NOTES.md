@@ -29,8 +29,9 @@ SPEC.md leaves these open. Each has the answer that the library gives today.
   chosen part is then committed whole, with the waste before it, and counted off the order.
 - The longest part that can be ordered is `distance - longest_slice - 2 * blade_width`.
 - A plan only counts the wood that's been seen. It doesn't hold a part back for a later board.
-- Of equally valuable plans, the one whose first part begins soonest is used, and then the one whose
-  first part is worth most for its length.
+- Of equally valuable plans, the one whose first part begins soonest is used, then the one whose
+  first part is worth most for its length, counting the cut after it, and then the one whose first
+  part comes earliest in the order.
 - A part may begin or end right at a defect, or at an end of the board. To keep a margin or square
   an end, the scanner reports that wood as defective.
 - Nothing is ripped to width: a part is cut from any wood that's wide enough.

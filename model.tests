@@ -32,41 +32,79 @@ fn Model.fits(self, part: Part, start: Int, end: Int) -> Bool {
     )
 }
 
+// The values that have been worked out, by where the wood starts and what's left of the order.
+type Known = Map<(Int, List<Int>), Int>
+
 // Returns the most that the wood from `start` to `end` could be worth. Each unit is either wasted
 // or begins a part.
-fn Model.most_value(
-  self,
-  start: Int,
-  end: Int,
-  left: [Int],
-  edit known: Map<(Int, List<Int>), Int>,
-) -> Int {
+fn Model.most_value(self, start: Int, end: Int, left: [Int], edit known: Known) -> Int {
   if start >= end { return 0 }
   key = (start, copy left)
   if known.get(key) is some(value) { return value }
 
   var most = @most_value(start + 1, end, left, edit known)
-  for index, part in @order {
-    if left[index] == 0 or not @fits(part, start, end) { continue }
-
-    var fewer = copy left
-    fewer[index] -= 1
-    rest = @most_value(start + part.length + @saw.blade_width, end, fewer, edit known)
-    most = max(most, part.value + rest)
+  for index in 0..@order.size {
+    most = max(most, @most_beginning_with(index, start, end, left, edit known) else 0)
   }
 
   known[key] = most
   most
 }
 
-// Checks the pieces that one call committed, when parts could reach as far as `end`.
-fn Model.commit(edit self, pieces: [Piece], end: Int, hurried_plans: Int) {
+// Returns none if the part isn't wanted, or can't begin right at `start`.
+fn Model.most_beginning_with(
+  self,
+  index: Int,
+  start: Int,
+  end: Int,
+  left: [Int],
+  edit known: Known,
+) -> Int? {
+  part = @order[index]
+  if left[index] == 0 or not @fits(part, start, end) { return none }
+
+  var fewer = copy left
+  fewer[index] -= 1
+  part.value + @most_value(start + part.length + @saw.blade_width, end, fewer, edit known)
+}
+
+// Returns the order line and the start of the part that a plan has to begin with, by the rule for
+// ties.
+fn Model.first_part(self, end: Int, edit known: Known) -> (Int, Int)? {
+  most = @most_value(@front, end, @left, edit known)
+  for start in @front..end {
+    var chosen: Int? = none
+    for index in 0..@order.size {
+      if @most_beginning_with(index, start, end, @left, edit known) != most { continue }
+      if chosen is some(other) and @value_per_unit(index) <= @value_per_unit(other) { continue }
+      chosen = index
+    }
+
+    if chosen is some(index) { return (index, start) }
+  }
+
+  none
+}
+
+fn Model.value_per_unit(self, index: Int) -> F64 {
+  F64(@order[index].value) / F64(@order[index].length + @saw.blade_width)
+}
+
+// Checks the pieces that one call committed.
+fn Model.commit(edit self, pieces: [Piece], has_ended: Bool, hurried_plans: Int) {
+  end = if has_ended { @units.size } else { @units.size - @saw.blade_width }
   is_hurried = hurried_plans > @hurried_plans
   @hurried_plans = hurried_plans
 
-  var known = Map<(Int, List<Int>), Int>()
+  var known: Known = Map()
   var possible = if pieces.is_empty() { 0 } else { @most_value(@front, end, @left, edit known) }
-  for piece in pieces {
+  for at, piece in pieces {
+    // A push plans again after each part, and a board's end has one plan for all that's left.
+    begins_plan = at == 0 or (not has_ended and pieces[at - 1].kind is :part(_))
+    if begins_plan and not is_hurried {
+      expect next_part(pieces[at..]) == @first_part(end, edit known)
+    }
+
     expect piece.start == @front
     @front += piece.length
     if piece.cut is some(cut) {
@@ -87,6 +125,15 @@ fn Model.commit(edit self, pieces: [Piece], end: Int, hurried_plans: Int) {
   if not pieces.is_empty() and not is_hurried {
     expect possible == @most_value(@front, end, @left, edit known)
   }
+}
+
+// Returns the order line and the start of the first part among the pieces.
+fn next_part(pieces: [Piece]) -> (Int, Int)? {
+  for piece in pieces {
+    if piece.kind is :part(index) { return (index, piece.start) }
+  }
+
+  none
 }
 
 fn random_part(edit rng: random.Rng, longest: Int) -> Part {
@@ -137,11 +184,11 @@ fn run_random_job(seed: u64, search_limit: Size) -> Int {
       slice = random_slice(edit rng, saw, rarity)
       model.units.grow_by(slice.length, slice)
       pieces = chooser.push(slice)
-      model.commit(pieces, model.units.size - blade_width, chooser.hurried_plans())
+      model.commit(pieces, false, chooser.hurried_plans())
     }
 
     rest = chooser.finish()
-    model.commit(rest, model.units.size, chooser.hurried_plans())
+    model.commit(rest, true, chooser.hurried_plans())
     expect model.front == model.units.size
     for index, left in model.left { expect chooser.remaining(index) == left }
     expect chooser.is_filled() == model.left.all(left => left == 0)
@@ -159,4 +206,10 @@ test "each commitment keeps the rules, and begins a most valuable plan" (seed: u
 
 test "a search that's cut short keeps the rules, and says when it may have lost value" (seed: u64) {
   _ = run_random_job(seed, each(0, 30))
+}
+
+// A tie that the search could get wrong comes up in only a few jobs in a thousand, so these are
+// many, and always the same.
+test "3,000 jobs all break their ties by the rule" {
+  expect run_random_job(u64(each(0..3000)), 1 << 56) == 0
 }

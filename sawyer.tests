@@ -71,6 +71,18 @@ test "rails aren't put off behind supports on a long flawless board" {
   expect parts_in(chooser.feed(7208) + chooser.finish()) == [(1, 0), (1, 2404), (1, 4808)]
 }
 
+test "in a tie, a part's length includes its cut, so a rail beats supports at the same price" {
+  // Without the cuts, the support would be worth a little more for its length.
+  order = [Part { ..support, value: 401, quantity: 1 }, Part { ..rail, value: 2400 }]
+  var chooser = Chooser.new(saw, order)
+  expect parts_in(chooser.feed(2804) + chooser.finish()) == [(1, 0), (0, 2404)]
+}
+
+test "of two lines that are alike, the earlier is filled first" {
+  var chooser = Chooser.new(saw, [rail, rail])
+  expect parts_in(chooser.feed(2400) + chooser.finish()) == [(0, 0)]
+}
+
 test "a rail is found after more bad wood than fits between the scanner and the saw" {
   var chooser = Chooser.new(saw, [rail])
   expect chooser.feed(9000, large_knot).is_empty()

@@ -24,6 +24,12 @@ test "of equal plans, the one that begins sooner is chosen" {
   expect best_plan([anywhere(0, 2, 1, 1, 10), rail], 0, 10).lines == [0, 1]
 }
 
+test "the denser part comes first even if the same parts were tried in another order" {
+  // The lesser part looks the more promising start, since the third one could follow it.
+  demands = [anywhere(0, 5, 6, 1, 7), anywhere(1, 2, 2, 1, 7), anywhere(2, 3, 5, 1, 7)]
+  expect best_plan(demands, 0, 7).lines == [0, 1]
+}
+
 test "with no demands, the plan is empty" { expect best_plan([], 0, 10).lines.is_empty() }
 
 // The plain version tries every part at every position.

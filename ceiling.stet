@@ -40,7 +40,10 @@ pub fn Ceiling.new(demands: [Demand], end: Int) -> Ceiling? {
       next = step
     }
 
-    steps.push(next else break)
+    // A second step at one position would be of no use, and each later part could double them.
+    step = next else break
+    edit last = steps[steps.size - 1]
+    if step.position < last.position { steps.push(step) } else { last.value = step.value }
   }
 
   Ceiling { steps }

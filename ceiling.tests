@@ -14,3 +14,9 @@ test "there's no ceiling if it would need a step for each of many thousands of p
   expect Ceiling.new([demand(2, 1, 0, 16_382)], 16_384)?.at(0) == 8192
   expect Ceiling.new([demand(2, 1, 0, 16_383)], 16_385) is none
 }
+
+test "the ceiling has one step for a position, however many ways there are to fill the rest" {
+  demands = List.filled_by(12, at => demand(10, 1 << (11 - at), at * 10, at * 10))
+  ceiling = Ceiling.new(demands, 120) else panic("the parts fit")
+  expect ceiling.steps.size == 13 and ceiling.at(0) == 4095 and ceiling.at(100) == 3
+}

@@ -139,6 +139,13 @@ test "a plan that reaches the search limit is counted" {
   expect hurried.hurried_plans() == 1
 }
 
+test "a board that tapers is planned quickly, though each wider part is worth twice the last" {
+  order = List.filled_by(30, size => Part { ..rail, length: 96, width: size + 1, value: 1 << size })
+  var chooser = Chooser.new(saw, order), pieces = List<Piece>()
+  for width in reverse 1..31 { pieces.append(chooser.feed(100, width: width)) }
+  expect parts_in(pieces + chooser.finish()) == List.filled_by(30, at => (29 - at, at * 100))
+}
+
 test "the largest and smallest numbers can be used together" {
   huge_saw = Saw { blade_width: 1, distance: max_length, longest_slice: max_length / 2 }
   huge = Part {

@@ -139,6 +139,24 @@ test "a plan that reaches the search limit is counted" {
   expect hurried.hurried_plans() == 1
 }
 
+test "the default limit stops a search that would take too long, and the board is still used" {
+  // These are in micrometers. Parts that are priced by length make many plans nearly equal.
+  fine_saw = Saw { blade_width: 4000, distance: 7_000_000, longest_slice: 1_000_000 }
+  order = List.filled_by(60, line => {
+    length = 400_000 + 2018 * line + 2 * line * line
+    Part { ..support, length, value: length + 4000, quantity: 1 }
+  })
+
+  var chooser = Chooser.new(fine_saw, order)
+  for _ in 0..5 {
+    expect chooser.push(Slice { length: 999_999, width: 150 }).is_empty()
+  }
+
+  pieces = chooser.finish()
+  expect chooser.hurried_plans() == 1
+  expect pieces.sum(piece => if piece.kind is :waste { piece.length } else { 0 }) < 1000
+}
+
 test "a board that tapers is planned quickly, though each wider part is worth twice the last" {
   order = List.filled_by(30, size => Part { ..rail, length: 96, width: size + 1, value: 1 << size })
   var chooser = Chooser.new(saw, order), pieces = List<Piece>()

@@ -26,14 +26,7 @@ pub fn best_plan(
   end: Int,
   limit: Int = Int.max_value(),
 ) -> Plan {
-  demands.sort_with((a, b) => a.is_denser_than(b))
-  var search = Search {
-    left: demands.map(demand => demand.quantity),
-    ceiling: Ceiling.new(demands, end),
-    demands,
-    end,
-  }
-
+  var search = Search.new(demands, end)
   is_complete = search.run(start, limit)
   Plan {
     lines: search.best_path.map(index => search.demands[index].line),
@@ -78,6 +71,16 @@ type Search {
   best: Score = Score { value: 0, first_start: 0, first_demand: 0 },
   best_path: List<Size> = [],
   placings: Int = 0,
+}
+
+fn Search.new(take demands: List<Demand>, end: Int) -> Search {
+  demands.sort_with((a, b) => a.is_denser_than(b))
+  Search {
+    left: demands.map(demand => demand.quantity),
+    ceiling: Ceiling.new(demands, end),
+    demands,
+    end,
+  }
 }
 
 // Returns false if it gave up at the limit.

@@ -118,3 +118,29 @@ test "the best plan is the same in a unit that's too fine for the ceiling to fol
 test "parts that are far shorter than the wood are all planned" {
   expect best_plan([anywhere(0, 2, 1, 99_999, 100_000)], 0, 100_000).value == 50_000
 }
+
+// No search of these could be finished. They're priced by length, and every span is even while the
+// wood's length is odd, so there always seems to be a better plan.
+fn endless_demands(count: Size) -> List<Demand> {
+  List.filled_by(count, line => {
+    span = 2 * (200_000 + 1009 * line + line * line)
+    anywhere(line, span, span, 1, endless_end)
+  })
+}
+
+const endless_end = 6_000_001
+
+test "the limit bounds the work, at the sizes that callers use" {
+  count = each(30, 100)
+  limit = each(1000, 20_000, 200_000, 500_000)
+  demands = endless_demands(count)
+  var search = Search.new(demands, endless_end)
+  expect not search.run(0, limit)
+
+  // This doesn't rely on the search's own count. Each line was placed after each plan in `tried`.
+  placings = search.tried.size * count
+
+  // The first plan is finished whatever the limit is.
+  first_plan = best_plan(demands, 0, endless_end, limit: 0)
+  expect limit / 2 < placings <= max(limit, first_plan.lines.size * count)
+}

@@ -11,6 +11,9 @@
 
 enum { MAX_LINES = 100, MAX_BOARD_MM = 6000, BOARDS = 1000 };
 
+// Processor time. It's about twenty times what the slowest call takes, to allow for a slow machine.
+enum { MAX_CALL_MS = 1000 };
+
 typedef struct {
   const char *name;
   int lines, most_of_each;
@@ -18,17 +21,17 @@ typedef struct {
   int distance_mm;
   int mm_between_defects;
   bool is_priced_by_length;  // Many plans are then nearly equal, which makes the search hard.
-  bool may_be_hurried;
+  int hurried_plans;  // This doesn't depend on the machine. README.md's table has it too.
 } Load;
 
 static const Load loads[] = {
-  {"6 lines", 6, 200, 1, 3500, 700, false, false},
-  {"30 lines", 30, 40, 1, 3500, 700, false, false},
-  {"30 lines, whole boards", 30, 40, 1, 7000, 700, false, false},
-  {"30 lines, 1 to 3 of each", 30, 3, 10, 7000, 700, false, true},
-  {"the same, flawless", 30, 3, 10, 7000, 1000000, false, false},
-  {"100 lines, 1 to 3 of each", 100, 3, 10, 7000, 700, false, true},
-  {"the same, by length, in um", 100, 3, 1000, 7000, 3000, true, true},
+  {"6 lines", 6, 200, 1, 3500, 700, false, 0},
+  {"30 lines", 30, 40, 1, 3500, 700, false, 0},
+  {"30 lines, whole boards", 30, 40, 1, 7000, 700, false, 0},
+  {"30 lines, 1 to 3 of each", 30, 3, 10, 7000, 700, false, 2},
+  {"the same, flawless", 30, 3, 10, 7000, 1000000, false, 0},
+  {"100 lines, 1 to 3 of each", 100, 3, 10, 7000, 700, false, 7},
+  {"the same, by length, in um", 100, 3, 1000, 7000, 3000, true, 67},
 };
 
 typedef struct {
@@ -113,6 +116,7 @@ static void check_pieces(Job *job, sawyer_PieceList *pieces) {
 // around a run of calls that ends with the one that plans.
 static void add_time(Job *job, double start) {
   double taken = now_ms() - start;
+  EXPECT(taken < MAX_CALL_MS);
   job->total_ms += taken;
   if (taken > job->slowest_ms) job->slowest_ms = taken;
 }
@@ -165,7 +169,7 @@ static void run_load(const Load *load) {
 
   printf("%-28s %6.2f ms a board, slowest call %6.2f ms, %lld plans hurried\n", load->name,
          job.total_ms / BOARDS, job.slowest_ms, hurried);
-  EXPECT(hurried == 0 || load->may_be_hurried);
+  EXPECT(hurried == load->hurried_plans);
 }
 
 int main(void) {

@@ -49,6 +49,11 @@ pub type Cutter {
   claim every line in @lines {
     @scan.front <= line.start <= @scan.length and has_room(@scan.history, line.part, line.start)
   }
+  // No sooner place has room, so no good wood is passed over.
+  claim every line in @lines {
+    @scan.is_for(line.part)
+      and every sooner in @scan.front..line.start { not has_room(@scan.history, line.part, sooner) }
+  }
   // **No defects.**
   claim every piece in @pieces { piece.is_good(@lines, @scan.history) }
   // **It adds up.**

@@ -5,6 +5,8 @@ import ./wood { Quantity, Value }
 // The positions from `first` to `last`, both included.
 pub data Starts { first: Int, last: Int }
 
+pub spec fn Starts.has(self, position: Int) -> Bool { @first <= position <= @last }
+
 pub data Demand {
   // The line's index in the order.
   line: Size,

@@ -1,7 +1,7 @@
 // What's been seen of a board so far, with its slices merged into graded stretches.
 
 import ./demand { Starts }
-import ./wood { Grade, Length, Part, Slice, grade_of, spoils }
+import ./wood { Grade, Length, Part, Slice, grade_of, max_length, spoils }
 
 // A distance from the board's leading end.
 pub type Position = Int where 0 <= it <= max_position
@@ -26,7 +26,7 @@ pub type Scan {
   pub readonly history: ProofOnly<List<Seen>> = proof_only([]),
 }
   claim @front <= @length
-  claim every stretch in @stretches { stretch.start < stretch.end <= @length }
+  claim every stretch in @stretches { max(stretch.start, @front) < stretch.end <= @length }
   claim every i in 0..@stretches.size {
     every j in 0..i { @stretches[j].end <= @stretches[i].start }
   }
@@ -34,6 +34,14 @@ pub type Scan {
   // Merging never hides a defect, or makes wood seem wider than it is.
   claim every seen in @history {
     seen.end <= @front or any stretch in @stretches { stretch.covers(seen) }
+  }
+  // Nor does it make good wood seem bad.
+  claim every part: Part {
+    every start: Int {
+      if @widths.has(part.width) and has_room(@history, part, start) {
+        fits(@stretches, part, start)
+      }
+    }
   }
 
 spec fn Stretch.covers(self, seen: Seen) -> Bool {
@@ -43,7 +51,23 @@ spec fn Stretch.covers(self, seen: Seen) -> Bool {
     and @width <= seen.slice.width
 }
 
-pub fn Scan.new(parts: [Part]) -> Scan { Scan { widths: parts.map(part => part.width) } }
+// Whether the part accepts every stretch that it would overlap if it began at `start`.
+spec fn fits(stretches: [Stretch], part: Part, start: Int) -> Bool {
+  every stretch in stretches {
+    if stretch.start < start + part.length and start < stretch.end {
+      part.accepts(stretch.grade, stretch.width)
+    }
+  }
+}
+
+// Whether the stretches keep all that this part needs to know of the wood's width.
+pub spec fn Scan.is_for(self, part: Part) -> Bool { @widths.has(part.width) }
+
+pub fn Scan.new(parts: [Part]) -> Scan {
+  claim every part in parts { result.is_for(part) }
+
+  Scan { widths: parts.map(part => part.width) }
+}
 
 pub fn Scan.add(edit self, slice: Slice) {
   require slice.length > 0, slice.width >= 0, slice.length <= max_position - @length
@@ -99,6 +123,9 @@ pub spec fn has_room(history: [Seen], part: Part, start: Int) -> Bool {
 pub fn Scan.earliest_start(self, part: Part) -> Position {
   claim @front <= result <= @length
   claim has_room(@history, part, result)
+  claim if @is_for(part) {
+    every sooner in @front..result { not has_room(@history, part, sooner) }
+  }
 
   var start: Position = @front
   for stretch in @stretches {
@@ -111,8 +138,29 @@ pub fn Scan.earliest_start(self, part: Part) -> Position {
 
 // Returns every place that the part could begin, if it has to finish by `end`.
 pub fn Scan.starts(self, part: Part, end: Int) -> List<Starts> {
+  proved require -max_length <= end <= @length
+  claim every starts in result { @front <= starts.first <= starts.last <= end - part.length }
+  claim every starts in result {
+    every start in starts.first..=starts.last { has_room(@history, part, start) }
+  }
+
+  claim every start in @front..=end - part.length {
+    if @is_for(part) and has_room(@history, part, start) {
+      any starts in result { starts.has(start) }
+    }
+  }
+
   var found = List<Starts>(), first = @front
-  for stretch in @stretches {
+  for at, stretch in @stretches {
+    invariant first >= @front
+    invariant every passed in @stretches[..at] {
+      passed.end <= first or part.accepts(passed.grade, passed.width)
+    }
+
+    invariant every starts in found {
+      every start in starts.first..=starts.last { fits(@stretches, part, start) }
+    }
+
     if part.accepts(stretch.grade, stretch.width) { continue }
 
     last = min(stretch.start, end) - part.length
@@ -121,5 +169,18 @@ pub fn Scan.starts(self, part: Part, end: Int) -> List<Starts> {
   }
 
   if first <= end - part.length { found.push(Starts { first, last: end - part.length }) }
+  prove every starts in found {
+    every start in starts.first..=starts.last { fits(@stretches, part, start) }
+  }
+
+  proof room_where_it_fits(self, part)
   found
+}
+
+proof fn room_where_it_fits(scan: Scan, part: Part) {
+  claim every start: Int {
+    if start >= scan.front and fits(scan.stretches, part, start) {
+      has_room(scan.history, part, start)
+    }
+  }
 }

@@ -1,14 +1,23 @@
 // Works out the most that each tail of the wood could be worth, if there were no end to the order.
 // That's exact until a line is nearly filled, so the search usually goes straight to the best plan.
 
-import ./demand { Demand }
+import ./demand { Demand, End, max_reach }
+import ./wood { max_value }
 
 // The wood from `position` on is worth `value`.
 data Step { position: Int, value: Int }
 
+// Each part takes up some of the wood, which is what keeps a step's value inside an Int.
+spec fn Step.is_within(self, end: Int, grain: Int) -> Bool {
+  @position >= end - max_reach and 0 <= @value <= max_value * (end + grain - @position)
+}
+
 // It only has a step where the value changes, so its size doesn't follow the caller's unit of
 // length. Positions fall from one step to the next, and values rise.
 pub type Ceiling { steps: List<Step> }
+  claim @steps.size > 0 and every step in @steps { step.value >= 0 }
+
+pub spec fn Ceiling.reaches(self, end: Int) -> Bool { @steps[0].position >= end }
 
 // Positions are rounded up to one of about this many, so that a fine unit of length costs little
 // more time than millimeters do. That can only raise the ceiling, so the search still finds the
@@ -16,7 +25,12 @@ pub type Ceiling { steps: List<Step> }
 const resolution = 8192
 
 // Returns none if no part fits, or if one is so short that it would be lost in the rounding.
-pub fn Ceiling.new(demands: [Demand], end: Int) -> Ceiling? {
+pub fn Ceiling.new(demands: [Demand], end: End) -> Ceiling? {
+  proved require every demand in demands { demand.is_within(0, end) }
+  claim never panics
+  claim terminates
+  claim if result is some(ceiling) { ceiling.reaches(end) }
+
   first = try demands.filter_map(demand => demand.first_start(0)).min()
   grain = (end - first).ceil_div(resolution)
   if demands.any(demand => demand.span < grain) { return none }
@@ -26,10 +40,24 @@ pub fn Ceiling.new(demands: [Demand], end: Int) -> Ceiling? {
   // For each demand, the first step that its part could go in front of, and add something.
   var bases = List.filled(demands.size, 0)
   loop {
+    invariant steps.size > 0 and end <= steps[0].position < end + grain
+    invariant bases.size == demands.size and every base in bases { 0 <= base < steps.size }
+    invariant every step in steps { step.is_within(end, grain) }
+    decreases max_value * (max_reach + grain) - steps[steps.size - 1].value
+
     highest = steps[steps.size - 1].value
     var next: Step? = none
     for index, demand in demands {
-      while steps[bases[index]].value + demand.value <= highest { bases[index] += 1 }
+      invariant bases.size == demands.size and every base in bases { 0 <= base < steps.size }
+      invariant if next is some(found) { found.value > highest and found.is_within(end, grain) }
+
+      while steps[bases[index]].value + demand.value <= highest {
+        invariant bases.size == demands.size and every base in bases { 0 <= base < steps.size }
+        decreases steps.size - bases[index]
+
+        bases[index] += 1
+      }
+
       base = steps[bases[index]]
       start = demand.last_start(base.position - demand.span) else continue
       step = Step { position: start.round_up(grain), value: base.value + demand.value }
@@ -51,5 +79,8 @@ pub fn Ceiling.new(demands: [Demand], end: Int) -> Ceiling? {
 
 // Returns the most that the wood from `position` on could be worth.
 pub fn Ceiling.at(self, position: Int) -> Int {
+  proved require @reaches(position)
+  claim result >= 0
+
   @steps[@steps.partition_point(step => step.position >= position) - 1].value
 }

@@ -179,8 +179,14 @@ pub fn Cutter.can_cut(self, index: Size) -> Bool {
 // Commits one part of this line at the first place that it fits, along with any waste before it.
 pub fn Cutter.cut(edit self, index: Size) {
   require @can_cut(index)
+  proved require @can_cut(index)
   claim @has_only_added_to(old self)
-  claim @scan.front > old @scan.front
+  claim old @scan.front
+    < @scan.front
+    <= old @lines[index].start + @lines[index].part.length + @saw.blade_width
+  claim every other, line in @lines {
+    line.remaining == (old @lines)[other].remaining - if other == index { 1 } else { 0 }
+  }
 
   start = @lines[index].start
   length = @lines[index].part.length

@@ -1,9 +1,18 @@
 // What the search needs to know of an order line: what its part is worth, and where it can lie.
 
-import ./wood { Quantity, Value }
+import ./wood { Quantity, Value, max_length }
+
+// The most wood that one plan covers. Parts that began any farther back would have missed the saw.
+// It keeps a plan's value inside an Int.
+pub const max_reach = 2 * max_length
+
+// Where the wood that's planned ends, allowing for the last part's cut.
+pub type End = Int where 0 <= it <= (1 << 62) + max_length
+
+pub type Span = Int where 1 <= it <= 2 * max_length
 
 // The positions from `first` to `last`, both included.
-pub data Starts { first: Int, last: Int }
+pub data Starts { first: Int, last: Int } where first <= last
 
 pub spec fn Starts.has(self, position: Int) -> Bool { @first <= position <= @last }
 
@@ -11,21 +20,38 @@ pub data Demand {
   // The line's index in the order.
   line: Size,
   // The part's length, plus the cut after it.
-  span: Int,
+  span: Span,
   value: Value,
   quantity: Quantity,
   // Where the part can begin, in order along the board.
   starts: List<Starts>,
 }
 
+pub spec fn Demand.can_start_at(self, position: Int) -> Bool {
+  any starts in @starts { starts.has(position) }
+}
+
+pub spec fn Demand.is_wanted(self) -> Bool { @quantity > 0 and not @starts.is_empty() }
+
+// Whether the part and its cut lie between `start` and `end`, wherever it begins.
+pub spec fn Demand.is_within(self, start: Int, end: Int) -> Bool {
+  every starts in @starts {
+    starts.first >= max(start, end - max_reach) and starts.last + @span <= end
+  }
+}
+
 // Returns the first place that the part can begin, at `position` or after it.
 pub fn Demand.first_start(self, position: Int) -> Int? {
+  claim if result is some(start) { start >= position and @can_start_at(start) }
+
   starts = try @starts.get(@starts.partition_point(each => each.last < position))
   max(starts.first, position)
 }
 
 // Returns the last place that the part can begin, at `position` or before it.
 pub fn Demand.last_start(self, position: Int) -> Int? {
+  claim if result is some(start) { start <= position and @can_start_at(start) }
+
   starts = try @starts.last_where(each => each.first <= position)
   min(starts.last, position)
 }

@@ -3,8 +3,8 @@
 
 import ./cutter { Cutter, Piece, Saw, counts_down, tiles }
 import ./demand { Demand }
-import ./scan { Seen, max_position }
-import ./search
+import ./scan { Seen, has_room, max_position }
+import ./search { Placing, best_plan, have_own_lines, uses }
 import ./wood { Part, Quantity, Slice }
 
 // The part at `index` in the order is longer than `longest`, the saw's longest part.
@@ -90,9 +90,9 @@ export fn Chooser.push(edit self, slice: Slice) -> List<Piece> fails BadSlice {
   while @cutter.is_due() {
     invariant @cutter.has_only_added_to(scanned_in)
 
-    line = plan(@cutter, @search_limit, edit @hurried_plans).first()
+    part = plan(@cutter, @search_limit, edit @hurried_plans).first()
       else panic("a part that's due has been seen whole")
-    @cutter.cut(line)
+    @cutter.cut(part.line)
   }
 
   copy @cutter.pieces[first_new..]
@@ -123,12 +123,16 @@ export fn Chooser.finish(edit self) -> List<Piece> {
 
   first_new = @cutter.pieces.size
   @cutter.end_scan()
-  lines = plan(@cutter, @search_limit, edit @hurried_plans)
+  parts = plan(@cutter, @search_limit, edit @hurried_plans)
   spec ended = @cutter
-  for line in lines {
+  for at, part in parts {
     invariant @cutter.has_only_added_to(ended)
+    invariant at == parts.size or @cutter.scan.front <= parts[at].start
+    invariant every index, line in @cutter.lines {
+      line.remaining == ended.lines[index].remaining - uses(parts[..at], index)
+    }
 
-    @cutter.cut(line)
+    @cutter.cut(part.line)
   }
 
   @cutter.waste_rest()
@@ -152,12 +156,20 @@ export fn Chooser.is_filled(self) -> Bool { @cutter.lines.all(line => line.remai
 // the most valuable.
 export fn Chooser.hurried_plans(self) -> Int { @hurried_plans }
 
-// Plans the wood that's been seen and isn't committed yet, and returns the order line of each part.
-fn plan(cutter: Cutter, search_limit: Size, edit hurried_plans: Int) -> List<Size> {
+// Plans the wood that's been seen and isn't committed yet.
+fn plan(cutter: Cutter, search_limit: Size, edit hurried_plans: Int) -> List<Placing> {
+  claim can_follow(cutter, result)
+  claim if any index in 0..cutter.lines.size { cutter.can_cut(index) } { not result.is_empty() }
+
   blade_width = cutter.saw.blade_width
   end = cutter.usable_end()
   var demands = List<Demand>()
   for index, line in cutter.lines {
+    invariant have_own_lines(demands)
+    invariant every demand in demands { demand.line < index and is_true_to(cutter, demand) }
+    invariant every demand in demands { demand.is_within(cutter.scan.front, end + blade_width) }
+    invariant demands.is_empty() == every earlier in 0..index { not cutter.can_cut(earlier) }
+
     if not cutter.can_cut(index) { continue }
 
     demands.push(Demand {
@@ -169,7 +181,37 @@ fn plan(cutter: Cutter, search_limit: Size, edit hurried_plans: Int) -> List<Siz
     })
   }
 
-  best = search.best_plan(demands, cutter.scan.front, end + blade_width, search_limit)
+  best = best_plan(demands, cutter.scan.front, end + blade_width, search_limit)
   if best.is_hurried { hurried_plans += 1 }
-  best.lines
+  best.parts
+}
+
+// Whether the demand is true to its line of the order, and has somewhere to go.
+spec fn is_true_to(cutter: Cutter, demand: Demand) -> Bool {
+  line = cutter.lines.get(demand.line) else return false
+  demand.is_wanted()
+    and demand.span == line.part.length + cutter.saw.blade_width
+    and demand.quantity == line.remaining
+    and every start: Int {
+      if demand.can_start_at(start) {
+        cutter.scan.front <= start <= cutter.usable_end() - line.part.length
+          and has_room(cutter.scan.history, line.part, start)
+      }
+    }
+}
+
+// Whether each part has room where it's placed, after the one before it, and is still wanted by
+// then.
+spec fn can_follow(cutter: Cutter, parts: [Placing]) -> Bool {
+  every at, placing in parts {
+    placing.line < cutter.lines.size
+      and cutter.scan.front
+        <= placing.start
+        <= cutter.usable_end() - cutter.lines[placing.line].part.length
+      and has_room(cutter.scan.history, cutter.lines[placing.line].part, placing.start)
+      and placing.end
+        == placing.start + cutter.lines[placing.line].part.length + cutter.saw.blade_width
+      and (at == 0 or parts[at - 1].end <= placing.start)
+      and uses(parts[..at], placing.line) < cutter.lines[placing.line].remaining
+  }
 }

@@ -5,11 +5,35 @@
 // that can't beat the best so far.
 
 import ./ceiling { Ceiling }
-import ./demand { Demand }
+import ./demand { Demand, End, max_reach }
+import ./wood { max_value }
 
-// `lines` has the order line of each part, along the board. A plan `is_hurried` if the search
-// reached its limit, so that there may be a better one.
-pub data Plan { lines: List<Size>, value: Int, is_hurried: Bool }
+// One part of an order line. With its cut, it takes the wood from `start` up to `end`.
+pub data Placing { line: Size, start: Int, end: Int }
+
+// The parts are in order along the board. A plan `is_hurried` if the search reached its limit, so
+// that there may be a better one.
+pub data Plan { parts: List<Placing>, value: Int, is_hurried: Bool }
+
+// Whether each part lies where it can, after the one before it, and is still wanted by then.
+pub spec fn can_be_cut(parts: [Placing], demands: [Demand]) -> Bool {
+  every at, part in parts {
+    (at == 0 or parts[at - 1].end <= part.start) and any demand in demands {
+      demand.line == part.line
+        and demand.can_start_at(part.start)
+        and part.end == part.start + demand.span
+        and uses(parts[..at], part.line) < demand.quantity
+    }
+  }
+}
+
+pub spec fn uses(parts: [Placing], line: Int) -> Int { parts.count(part => part.line == line) }
+
+pub spec fn have_own_lines(demands: [Demand]) -> Bool {
+  every i in 0..demands.size {
+    every j in 0..demands.size { i == j or demands[i].line != demands[j].line }
+  }
+}
 
 // Returns a most valuable plan for the wood from `start` to `end`, where `end` allows for the last
 // part's cut.
@@ -23,16 +47,19 @@ pub data Plan { lines: List<Size>, value: Int, is_hurried: Bool }
 pub fn best_plan(
   take demands: List<Demand>,
   start: Int,
-  end: Int,
+  end: End,
   limit: Int = Int.max_value(),
 ) -> Plan {
+  proved require start >= 0 and every demand in demands { demand.is_within(start, end) }
+  proved require have_own_lines(demands)
+  claim can_be_cut(result.parts, old demands)
+
+  // However low the limit is, there's a part to cut if any fits.
+  claim if (old demands).any(demand => demand.is_wanted()) { not result.parts.is_empty() }
+
   var search = Search.new(demands, end)
   is_complete = search.run(start, limit)
-  Plan {
-    lines: search.best_path.map(index => search.demands[index].line),
-    value: search.best.value,
-    is_hurried: not is_complete,
-  }
+  Plan { parts: search.best_parts(), value: search.best.value, is_hurried: not is_complete }
 }
 
 // How good a plan is. `first_start` and `first_demand` describe its first part, and break ties.
@@ -56,24 +83,65 @@ data Branch {
 
 fn Branch.best_case(self) -> Score { Score { ..@score, value: @ceiling } }
 
+// Whether the branch's part can be cut after the parts of `path` that come before it.
+spec fn Branch.follows(self, path: [Branch], demands: [Demand]) -> Bool {
+  if @depth > path.size or @demand >= demands.size { return false }
+
+  demand = demands[@demand]
+  start = @position - demand.span
+  demand.can_start_at(start)
+    and (@depth == 0 or path[@depth - 1].position <= start)
+    and times_taken(path[..@depth], @demand) < demand.quantity
+}
+
+// Each part takes up some of the wood, which is what keeps a score inside an Int.
+spec fn Branch.is_within(self, end: Int) -> Bool {
+  @position <= end
+    and 0 < @score.value <= max_value * (@position - (end - max_reach))
+    and @score.value <= @ceiling
+}
+
+spec fn times_taken(path: [Branch], demand: Int) -> Int {
+  path.count(branch => branch.demand == demand)
+}
+
+spec fn is_path(path: [Branch], demands: [Demand]) -> Bool {
+  every depth, branch in path { branch.depth == depth and branch.follows(path, demands) }
+}
+
 type Search {
   // These are sorted with the most value for their length first.
   demands: List<Demand>,
-  end: Int,
+  end: End,
   ceiling: Ceiling?,
-  // The current plan as indexes into `demands`, and how many of each it leaves uncut.
-  path: List<Size> = [],
+  // The current plan, and how many of each demand it leaves uncut.
+  path: List<Branch> = [],
   left: List<Int>,
   // The most promising is last.
   branches: List<Branch> = [],
   // The branch that was last tried for each value of `left`.
   tried: Map<List<Int>, Branch> = Map(),
   best: Score = Score { value: 0, first_start: 0, first_demand: 0 },
-  best_path: List<Size> = [],
+  best_path: List<Branch> = [],
   placings: Int = 0,
 }
+  claim have_own_lines(@demands) and every demand in @demands { demand.is_within(0, @end) }
+  claim if @ceiling is some(ceiling) { ceiling.reaches(@end) }
+  claim is_path(@path, @demands) and is_path(@best_path, @demands)
+  claim @left.size == @demands.size and every index, demand in @demands {
+    @left[index] >= 0 and @left[index] == demand.quantity - times_taken(@path, index)
+  }
+  claim every branch in @branches { branch.follows(@path, @demands) and branch.is_within(@end) }
+  // Taking the last branch only undoes parts that no other branch builds on.
+  claim every i in 0..@branches.size {
+    every j in 0..i { @branches[j].depth <= @branches[i].depth }
+  }
+  claim @best.value >= 0 and @best_path.is_empty() == (@best.value == 0)
 
-fn Search.new(take demands: List<Demand>, end: Int) -> Search {
+fn Search.new(take demands: List<Demand>, end: End) -> Search {
+  proved require have_own_lines(demands) and every demand in demands { demand.is_within(0, end) }
+  claim result.is_fresh() and is_permutation(result.demands, old demands)
+
   demands.sort_with((a, b) => a.is_denser_than(b))
   Search {
     left: demands.map(demand => demand.quantity),
@@ -83,10 +151,33 @@ fn Search.new(take demands: List<Demand>, end: Int) -> Search {
   }
 }
 
+spec fn Search.is_fresh(self) -> Bool {
+  @path.is_empty()
+    and @branches.is_empty()
+    and @tried.is_empty()
+    and @best_path.is_empty()
+    and @placings == 0
+}
+
+// Until there's a plan, the search heads straight for one. Its next branch adds to the current
+// path, and is worth more than any that's been tried, so it can't be dropped.
+spec fn Search.is_on_first_descent(self) -> Bool {
+  next = @branches.last() else return false
+  next.depth == @path.size and every _, earlier in @tried { earlier.score.value < next.score.value }
+}
+
 // Returns false if it gave up at the limit.
 fn Search.run(edit self, start: Int, limit: Int) -> Bool {
-  _ = @branch_from(start, none)
+  proved require @is_fresh() and every demand in @demands { demand.is_within(start, @end) }
+  claim @demands == old @demands
+  claim if @demands.any(demand => demand.is_wanted()) { not @best_path.is_empty() }
+
+  has_branches = @branch_from(start, none)
   while @branches.pop() is some(branch) {
+    invariant @demands == old @demands and @end == old @end
+    invariant has_branches or @branches.is_empty()
+    invariant if has_branches and @best_path.is_empty() { @is_on_first_descent() }
+
     if not branch.best_case().beats(@best) { continue }
     if @placings >= limit and not @best_path.is_empty() { return false }
 
@@ -104,10 +195,30 @@ fn Search.run(edit self, start: Int, limit: Int) -> Bool {
   true
 }
 
+fn Search.best_parts(self) -> List<Placing> {
+  claim result.size == @best_path.size and can_be_cut(result, @demands)
+
+  @best_path.map(branch => {
+    demand = @demands[branch.demand]
+    Placing { line: demand.line, start: branch.position - demand.span, end: branch.position }
+  })
+}
+
 fn Search.move_to(edit self, branch: Branch) {
-  for demand in @path[branch.depth..] { @left[demand] += 1 }
+  proved require branch.follows(@path, @demands)
+  proved require every other in @branches { other.depth <= branch.depth }
+  claim @path == (old @path)[..branch.depth] + [branch]
+
+  for at in reverse branch.depth..@path.size {
+    invariant @left.size == @demands.size and every index, demand in @demands {
+      @left[index] >= 0 and @left[index] == demand.quantity - times_taken(@path[..at], index)
+    }
+
+    @left[@path[at].demand] += 1
+  }
+
   @path.truncate(branch.depth)
-  @path.push(branch.demand)
+  @path.push(branch)
   @left[branch.demand] -= 1
 }
 
@@ -120,8 +231,28 @@ fn Search.is_repeat(self, branch: Branch) -> Bool {
 // Adds a branch for each part that could follow the current path, whose score is `so_far`, and
 // might lead to a better plan. Returns whether there were any.
 fn Search.branch_from(edit self, position: Int, so_far: Score?) -> Bool {
+  proved require if @path.last() is some(last) {
+    position == last.position and so_far == last.score and last.is_within(@end)
+  } else {
+    so_far is none
+  }
+
+  claim @branches.size >= old @branches.size and result == (@branches.size > old @branches.size)
+  claim @branches[..old @branches.size] == old @branches
+  claim every branch in @branches[old @branches.size..] {
+    branch.depth == @path.size
+      and branch.position > position
+      and branch.score.value > (so_far?.value else 0)
+  }
+
+  claim if @best_path.is_empty() and any index, demand in @demands {
+    @left[index] > 0 and demand.first_start(position) is not none
+  } {
+    result
+  }
+
   first_new = @branches.size
-  @placings += @demands.size
+  @placings = @placings.saturating_add(@demands.size)
   for index in 0..@demands.size {
     if @left[index] == 0 { continue }
     demand = @demands[index]
@@ -142,14 +273,22 @@ fn Search.branch_from(edit self, position: Int, so_far: Score?) -> Bool {
 // Returns a limit on what the wood from `position` is worth, once one more of `taken` is cut. One
 // of its two limits knows the defects, and the other knows the quantities.
 fn Search.most_from(self, position: Int, taken: Size) -> Int {
+  proved require @end - max_reach <= position <= @end and taken < @left.size and @left[taken] > 0
+  claim 0 <= result <= max_value * (@end - position)
+
   if_perfect = @most_if_perfect(position, taken)
   if @ceiling is some(ceiling) { min(ceiling.at(position), if_perfect) } else { if_perfect }
 }
 
 // This supposes that the wood has no defects, and that a fraction of a part is worth having.
 fn Search.most_if_perfect(self, position: Int, taken: Size) -> Int {
+  proved require @end - max_reach <= position <= @end and taken < @left.size and @left[taken] > 0
+  claim 0 <= result <= max_value * (@end - position)
+
   var room = @end - position, total = 0
   for index, demand in @demands {
+    invariant room >= 0 and 0 <= total <= max_value * (@end - position - room)
+
     count = @left[index] - Int(index == taken)
     if count > room / demand.span { return total + room * demand.value / demand.span }
     total += count * demand.value

@@ -5,32 +5,34 @@ fn anywhere(line: Size, span: Int, value: Int, quantity: Int, end: Int) -> Deman
   Demand { line, span, value, quantity, starts: [Starts { first: 0, last: end - span }] }
 }
 
+fn Plan.lines(self) -> List<Size> { @parts.map(part => part.line) }
+
 test "two lesser parts beat the one that's worth most for its length" {
   plan = best_plan([anywhere(0, 6, 70, 9, 10), anywhere(1, 5, 50, 9, 10)], 0, 10)
-  expect plan.lines == [1, 1] and plan.value == 100
+  expect plan.lines() == [1, 1] and plan.value == 100
 }
 
 test "a plan keeps to the quantities" {
   plan = best_plan([anywhere(0, 6, 70, 9, 10), anywhere(1, 5, 50, 1, 10)], 0, 10)
-  expect plan.lines == [0] and plan.value == 70
+  expect plan.lines() == [0] and plan.value == 70
 }
 
 test "of equal plans, the one that begins with the denser part is chosen" {
-  expect best_plan([anywhere(0, 2, 1, 9, 10), anywhere(1, 8, 70, 9, 10)], 0, 10).lines == [1, 0]
+  expect best_plan([anywhere(0, 2, 1, 9, 10), anywhere(1, 8, 70, 9, 10)], 0, 10).lines() == [1, 0]
 }
 
 test "of equal plans, the one that begins sooner is chosen" {
   rail = Demand { line: 1, span: 5, value: 70, quantity: 1, starts: [Starts { first: 3, last: 3 }] }
-  expect best_plan([anywhere(0, 2, 1, 1, 10), rail], 0, 10).lines == [0, 1]
+  expect best_plan([anywhere(0, 2, 1, 1, 10), rail], 0, 10).lines() == [0, 1]
 }
 
 test "the denser part comes first even if the same parts were tried in another order" {
   // The lesser part looks the more promising start, since the third one could follow it.
   demands = [anywhere(0, 5, 6, 1, 7), anywhere(1, 2, 2, 1, 7), anywhere(2, 3, 5, 1, 7)]
-  expect best_plan(demands, 0, 7).lines == [0, 1]
+  expect best_plan(demands, 0, 7).lines() == [0, 1]
 }
 
-test "with no demands, the plan is empty" { expect best_plan([], 0, 10).lines.is_empty() }
+test "with no demands, the plan is empty" { expect best_plan([], 0, 10).lines().is_empty() }
 
 // The plain version tries every part at every position.
 fn most_value(demands: [Demand], edit left: List<Int>, position: Int) -> Int {
@@ -54,9 +56,9 @@ fn most_value(demands: [Demand], edit left: List<Int>, position: Int) -> Int {
 // Returns what the plan is worth, or none if it doesn't fit or has too many of a part.
 fn worth(plan: Plan, demands: [Demand]) -> Int? {
   var position = 0, total = 0
-  for line in plan.lines {
+  for line in plan.lines() {
     demand = demands[line]
-    if plan.lines.count(each => each == line) > demand.quantity { return none }
+    if plan.lines().count(each => each == line) > demand.quantity { return none }
     starts = try demand.starts.first_where(each => each.last >= position)
     position = max(starts.first, position) + demand.span
     total += demand.value
@@ -142,5 +144,5 @@ test "the limit bounds the work, at the sizes that callers use" {
 
   // The first plan is finished whatever the limit is.
   first_plan = best_plan(demands, 0, endless_end, limit: 0)
-  expect limit / 2 < placings <= max(limit, first_plan.lines.size * count)
+  expect limit / 2 < placings <= max(limit, first_plan.parts.size * count)
 }

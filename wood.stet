@@ -35,7 +35,9 @@ pub data Part {
   quantity: Quantity,
 } where grade is not :reject, "a part can't be made from rejected wood"
 
-pub type Value = Int where 1 <= it <= 1_000_000_000
+pub const max_value = 1_000_000_000
+
+pub type Value = Int where 1 <= it <= max_value
 pub type Quantity = Int where 0 <= it
 
 // Returns the best grade that allows these defects.

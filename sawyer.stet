@@ -1,6 +1,9 @@
 // Chooses where to cut a board while it's still being scanned. The caller keeps the scanner and the
 // saw. It pushes each slice as it's scanned, and makes the cuts that it gets back.
 
+// A call that stopped would leave a board moving with no cuts.
+must not panic
+
 import ./cutter { Cutter, Piece, Saw, counts_down, tiles }
 import ./demand { Demand }
 import ./scan { Seen, has_room, max_position }
@@ -182,7 +185,7 @@ fn plan(cutter: Cutter, search_limit: Size, edit hurried_plans: Int) -> List<Pla
   }
 
   best = best_plan(demands, cutter.scan.front, end + blade_width, search_limit)
-  if best.is_hurried { hurried_plans += 1 }
+  if best.is_hurried { hurried_plans = hurried_plans.saturating_add(1) }
   best.parts
 }
 

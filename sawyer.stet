@@ -1,8 +1,9 @@
 // Chooses where to cut a board while it's still being scanned. The caller keeps the scanner and the
 // saw. It pushes each slice as it's scanned, and makes the cuts that it gets back.
 
-// A call that stopped would leave a board moving with no cuts.
+// A call that stopped, or never returned, would leave a board moving with no cuts.
 must not panic
+must terminate
 
 import ./cutter { Cutter, Piece, Saw, counts_down, tiles }
 import ./demand { Demand }
@@ -92,6 +93,7 @@ export fn Chooser.push(edit self, slice: Slice) -> List<Piece> fails BadSlice {
   // rest.
   while @cutter.is_due() {
     invariant @cutter.has_only_added_to(scanned_in)
+    decreases @cutter.scan.length - @cutter.scan.front
 
     part = plan(@cutter, @search_limit, edit @hurried_plans).first()
       else panic("a part that's due has been seen whole")

@@ -125,6 +125,7 @@ type Search {
   best_path: List<Branch> = [],
   placings: Int = 0,
 }
+  claim @placings >= 0
   claim have_own_lines(@demands) and every demand in @demands { demand.is_within(0, @end) }
   claim if @ceiling is some(ceiling) { ceiling.reaches(@end) }
   claim is_path(@path, @demands) and is_path(@best_path, @demands)
@@ -166,6 +167,15 @@ spec fn Search.is_on_first_descent(self) -> Bool {
   next.depth == @path.size and every _, earlier in @tried { earlier.score.value < next.score.value }
 }
 
+// How much of the wood the first descent has yet to pass.
+spec fn Search.left_to_descend(self) -> Int {
+  if @best_path.is_empty() and @branches.last() is some(next) {
+    @end - next.position + 1
+  } else {
+    0
+  }
+}
+
 // Returns false if it gave up at the limit.
 fn Search.run(edit self, start: Int, limit: Int) -> Bool {
   proved require @is_fresh() and every demand in @demands { demand.is_within(start, @end) }
@@ -177,6 +187,7 @@ fn Search.run(edit self, start: Int, limit: Int) -> Bool {
     invariant @demands == old @demands and @end == old @end
     invariant has_branches or @branches.is_empty()
     invariant if has_branches and @best_path.is_empty() { @is_on_first_descent() }
+    decreases (max(limit - @placings, 0), @left_to_descend(), @branches.size)
 
     if not branch.best_case().beats(@best) { continue }
     if @placings >= limit and not @best_path.is_empty() { return false }
@@ -237,6 +248,7 @@ fn Search.branch_from(edit self, position: Int, so_far: Score?) -> Bool {
     so_far is none
   }
 
+  claim @placings == min(old @placings + @demands.size, Int.max_value())
   claim @branches.size >= old @branches.size and result == (@branches.size > old @branches.size)
   claim @branches[..old @branches.size] == old @branches
   claim every branch in @branches[old @branches.size..] {

@@ -182,11 +182,23 @@ fn Search.run(edit self, start: Int, limit: Int) -> Bool {
   claim @demands == old @demands
   claim if @demands.any(demand => demand.is_wanted()) { not @best_path.is_empty() }
 
+  // **The limit bounds the work.** Every placing is counted. Past the limit, the search only
+  // finishes its first plan, which takes one placing of each line for each part.
+  claim @placings == Int.max_value() or Demand.first_start.calls.size <= @placings
+  claim before Search.branch_from(search, _, _) {
+    search.placings < limit
+      or (search.best_path.is_empty() and search.placings <= search.demands.size * search.path.size)
+  }
+
+  claim result or @placings >= limit
+
   has_branches = @branch_from(start, none)
   while @branches.pop() is some(branch) {
     invariant @demands == old @demands and @end == old @end
     invariant has_branches or @branches.is_empty()
     invariant if has_branches and @best_path.is_empty() { @is_on_first_descent() }
+    invariant @placings == Int.max_value() or Demand.first_start.calls.size <= @placings
+    invariant if @best_path.is_empty() { @placings <= @demands.size * (@path.size + 1) }
     decreases (max(limit - @placings, 0), @left_to_descend(), @branches.size)
 
     if not branch.best_case().beats(@best) { continue }
@@ -248,6 +260,7 @@ fn Search.branch_from(edit self, position: Int, so_far: Score?) -> Bool {
     so_far is none
   }
 
+  claim Demand.first_start.calls.size <= @demands.size
   claim @placings == min(old @placings + @demands.size, Int.max_value())
   claim @branches.size >= old @branches.size and result == (@branches.size > old @branches.size)
   claim @branches[..old @branches.size] == old @branches

@@ -19,6 +19,7 @@ pub type BadSlice = no_length | too_long | negative_width | board_too_long
 // Cuts one order from one board after another.
 pub type Chooser { pub readonly cutter: Cutter, search_limit: Size, hurried_plans: Int = 0 }
   claim not @cutter.has_ended and not @cutter.is_due()
+  claim every method { @search_limit == old @search_limit }
 
 spec fn Chooser.is_between_boards(self) -> Bool {
   @cutter.scan.length == 0 and @cutter.scan.history.is_empty() and @cutter.pieces.is_empty()
@@ -33,6 +34,7 @@ export fn Chooser.new(saw: Saw, order: [Part], search_limit: Size = default_sear
     fails PartTooLong {
   claim fails == order.any(part => part.length > saw.longest_part())
   claim if succeeds { result.is_between_boards() and result.cutter.saw == saw }
+  claim if succeeds { result.search_limit == search_limit }
   claim if succeeds {
     result.cutter.lines.size == order.size and every index, line in result.cutter.lines {
       line.part == order[index] and line.remaining == order[index].quantity
@@ -80,6 +82,9 @@ export fn Chooser.push(edit self, slice: Slice) -> List<Piece> fails BadSlice {
   // **Quantity.**
   claim if succeeds { counts_down(before.lines, result, @cutter.lines) }
 
+  // **The caller's limit.**
+  claim before plan(_, limit, _) { limit == old @search_limit }
+
   if slice.length <= 0 { fail :no_length }
   if slice.length > @cutter.saw.longest_slice { fail :too_long }
   if slice.width < 0 { fail :negative_width }
@@ -126,6 +131,9 @@ export fn Chooser.finish(edit self) -> List<Piece> {
   claim counts_down(before.lines, result, @cutter.lines)
   claim @is_between_boards() and @cutter.saw == before.saw
 
+  // **The caller's limit.**
+  claim before plan(_, limit, _) { limit == old @search_limit }
+
   first_new = @cutter.pieces.size
   @cutter.end_scan()
   parts = plan(@cutter, @search_limit, edit @hurried_plans)
@@ -165,6 +173,7 @@ export fn Chooser.hurried_plans(self) -> Int { @hurried_plans }
 fn plan(cutter: Cutter, search_limit: Size, edit hurried_plans: Int) -> List<Placing> {
   claim can_follow(cutter, result)
   claim if any index in 0..cutter.lines.size { cutter.can_cut(index) } { not result.is_empty() }
+  claim before best_plan(_, _, _, limit) { limit == search_limit }
 
   blade_width = cutter.saw.blade_width
   end = cutter.usable_end()

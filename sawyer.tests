@@ -139,22 +139,31 @@ test "a plan that reaches the search limit is counted" {
   expect hurried.hurried_plans() == 1
 }
 
-test "the default limit stops a search that would take too long, and the board is still used" {
-  // These are in micrometers. Parts that are priced by length make many plans nearly equal.
-  fine_saw = Saw { blade_width: 4000, distance: 7_000_000, longest_slice: 1_000_000 }
+// This is in micrometers. Parts that are priced by length make many plans nearly equal, and no
+// search of them could be finished.
+fn chooser_with_hard_order() -> Chooser {
   order = List.filled_by(60, line => {
     length = 400_000 + 2018 * line + 2 * line * line
     Part { ..support, length, value: length + 4000, quantity: 1 }
   })
 
-  var chooser = Chooser.new(fine_saw, order)
-  for _ in 0..5 {
-    expect chooser.push(Slice { length: 999_999, width: 150 }).is_empty()
-  }
+  Chooser.new(Saw { blade_width: 4000, distance: 7_000_000, longest_slice: 1_000_000 }, order)
+}
 
+const long_slice = Slice { length: 999_999, width: 150 }
+
+test "the default limit stops a search that would take too long, and the board is still used" {
+  var chooser = chooser_with_hard_order()
+  for _ in 0..5 { expect chooser.push(long_slice).is_empty() }
   pieces = chooser.finish()
   expect chooser.hurried_plans() == 1
   expect pieces.sum(piece => if piece.kind is :waste { piece.length } else { 0 }) < 1000
+}
+
+test "the default limit also stops each search while the board is still arriving" {
+  var chooser = chooser_with_hard_order()
+  for _ in 0..6 { expect chooser.push(long_slice).is_empty() }
+  expect parts_in(chooser.push(long_slice)).size == 2 and chooser.hurried_plans() == 2
 }
 
 test "a board that tapers is planned quickly, though each wider part is worth twice the last" {

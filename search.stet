@@ -53,6 +53,8 @@ pub fn best_plan(
   proved require start >= 0 and every demand in demands { demand.is_within(start, end) }
   proved require have_own_lines(demands)
   claim can_be_cut(result.parts, old demands)
+  claim Search.run.calls.size == 1
+  claim before Search.run(_, _, given) { given == limit }
 
   // However low the limit is, there's a part to cut if any fits.
   claim if (old demands).any(demand => demand.is_wanted()) { not result.parts.is_empty() }

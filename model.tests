@@ -25,11 +25,12 @@ table allows(grade: Grade, defects: Defects) -> Bool {
   :reject | _ => false
 }
 
+fn Model.suits(self, part: Part, start: Int, end: Int) -> Bool {
+  @units[start..end].all(unit => unit.width >= part.width and allows(part.grade, unit.defects))
+}
+
 fn Model.fits(self, part: Part, start: Int, end: Int) -> Bool {
-  start + part.length <= end
-    and @units[start..start + part.length].all(
-      unit => unit.width >= part.width and allows(part.grade, unit.defects)
-    )
+  start + part.length <= end and @suits(part, start, start + part.length)
 }
 
 // The values that have been worked out, by where the wood starts and what's left of the order.
@@ -90,6 +91,21 @@ fn Model.value_per_unit(self, index: Int) -> F64 {
   F64(@order[index].value) / F64(@order[index].length + @saw.blade_width)
 }
 
+// Returns whether one more slice could take the first cut of a wanted part past the saw. The wood
+// that's still to come might be perfect.
+fn Model.is_due(self) -> Bool {
+  for index, part in @order {
+    if @left[index] == 0 { continue }
+
+    var start = @front
+    while not @suits(part, start, min(start + part.length, @units.size)) { start += 1 }
+    first_cut = if start == @front { start + part.length } else { start - @saw.blade_width }
+    if first_cut < @units.size + @saw.longest_slice - @saw.distance { return true }
+  }
+
+  false
+}
+
 // Checks the pieces that one call committed.
 fn Model.commit(edit self, pieces: [Piece], has_ended: Bool, hurried_plans: Int) {
   end = if has_ended { @units.size } else { @units.size - @saw.blade_width }
@@ -103,6 +119,17 @@ fn Model.commit(edit self, pieces: [Piece], has_ended: Bool, hurried_plans: Int)
     begins_plan = at == 0 or (not has_ended and pieces[at - 1].kind is :part(_))
     if begins_plan and not is_hurried {
       expect next_part(pieces[at..]) == @first_part(end, edit known)
+    }
+
+    if begins_plan and not has_ended { expect @is_due() }
+
+    // Waste is never chopped up, and even a hurried plan leaves no room for a part at the end.
+    if piece.kind is :waste {
+      if pieces.get(at + 1) is some(next) {
+        expect next.kind is :part(_)
+      } else {
+        expect has_ended and @most_value(@front, end, @left, edit known) == 0
+      }
     }
 
     expect piece.start == @front
@@ -120,6 +147,8 @@ fn Model.commit(edit self, pieces: [Piece], has_ended: Bool, hurried_plans: Int)
       possible -= part.value
     }
   }
+
+  expect has_ended or not @is_due()
 
   // What was committed has cost none of the value that could be seen, unless the library said so.
   if not pieces.is_empty() and not is_hurried {

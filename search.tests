@@ -32,6 +32,11 @@ test "the denser part comes first even if the same parts were tried in another o
   expect best_plan(demands, 0, 7).lines() == [0, 1]
 }
 
+test "a plan isn't hurried if there was nothing better to try, even at the limit" {
+  plan = best_plan([anywhere(0, 5, 50, 9, 10)], 0, 10, limit: 0)
+  expect plan.lines() == [0, 0] and not plan.is_hurried
+}
+
 test "with no demands, the plan is empty" { expect best_plan([], 0, 10).lines().is_empty() }
 
 // The plain version tries every part at every position.
@@ -114,7 +119,9 @@ test "the best plan is the same in a unit that's too fine for the ceiling to fol
 
   plan = best_plan(fine, 0, board_end * scale)
   expect worth(plan, fine) == plan.value
-  expect plan.value == best_plan(demands, 0, board_end).value
+
+  coarse = best_plan(demands, 0, board_end)
+  expect plan.value == coarse.value and plan.lines().first() == coarse.lines().first()
 }
 
 test "parts that are far shorter than the wood are all planned" {

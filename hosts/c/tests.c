@@ -23,12 +23,15 @@ static void values_out_of_range_are_rejected(void) {
   EXPECT(is_rejected((sawyer_Saw){.blade_width = 0, .distance = 3000, .longest_slice = 10}, rail));
   EXPECT(is_rejected((sawyer_Saw){.blade_width = 4, .distance = INT64_MAX, .longest_slice = 10}, rail));
 
-  sawyer_Part bad[] = {rail, rail, rail, rail, rail};
+  sawyer_Part bad[] = {rail, rail, rail, rail, rail, rail, rail, rail};
   bad[0].length = 0;
   bad[1].grade = sawyer_Grade_reject;
   bad[2].grade = 200;
   bad[3].value = 0;
   bad[4].quantity = -1;
+  bad[5].value = 1000000001;
+  bad[6].width = 0;
+  bad[7].width = 1000000001;
   for (size_t i = 0; i < sizeof bad / sizeof *bad; i++) EXPECT(is_rejected(saw, bad[i]));
 }
 

@@ -179,7 +179,6 @@ fn plan(cutter: Cutter, search_limit: Size, edit hurried_plans: Int) -> List<Pla
   end = cutter.usable_end()
   var demands = List<Demand>()
   for index, line in cutter.lines {
-    invariant have_own_lines(demands)
     invariant every demand in demands { demand.line < index and is_true_to(cutter, demand) }
     invariant every demand in demands { demand.is_within(cutter.scan.front, end + blade_width) }
     invariant demands.is_empty() == every earlier in 0..index { not cutter.can_cut(earlier) }

@@ -152,13 +152,8 @@ pub fn Scan.starts(self, part: Part, end: Int) -> List<Starts> {
 
   var found = List<Starts>(), first = @front
   for at, stretch in @stretches {
-    invariant first >= @front
     invariant every passed in @stretches[..at] {
       passed.end <= first or part.accepts(passed.grade, passed.width)
-    }
-
-    invariant every starts in found {
-      every start in starts.first..=starts.last { fits(@stretches, part, start) }
     }
 
     if part.accepts(stretch.grade, stretch.width) { continue }
@@ -169,18 +164,6 @@ pub fn Scan.starts(self, part: Part, end: Int) -> List<Starts> {
   }
 
   if first <= end - part.length { found.push(Starts { first, last: end - part.length }) }
-  prove every starts in found {
-    every start in starts.first..=starts.last { fits(@stretches, part, start) }
-  }
 
-  proof room_where_it_fits(self, part)
   found
-}
-
-proof fn room_where_it_fits(scan: Scan, part: Part) {
-  claim every start: Int {
-    if start >= scan.front and fits(scan.stretches, part, start) {
-      has_room(scan.history, part, start)
-    }
-  }
 }

@@ -217,14 +217,11 @@ spec fn is_true_to(cutter: Cutter, demand: Demand) -> Bool {
 // then.
 spec fn can_follow(cutter: Cutter, parts: [Placing]) -> Bool {
   every at, placing in parts {
-    placing.line < cutter.lines.size
-      and cutter.scan.front
-        <= placing.start
-        <= cutter.usable_end() - cutter.lines[placing.line].part.length
-      and has_room(cutter.scan.history, cutter.lines[placing.line].part, placing.start)
-      and placing.end
-        == placing.start + cutter.lines[placing.line].part.length + cutter.saw.blade_width
+    cutter.lines.get(placing.line) is some(line)
+      and cutter.scan.front <= placing.start <= cutter.usable_end() - line.part.length
+      and has_room(cutter.scan.history, line.part, placing.start)
+      and placing.end == placing.start + line.part.length + cutter.saw.blade_width
       and (at == 0 or parts[at - 1].end <= placing.start)
-      and uses(parts[..at], placing.line) < cutter.lines[placing.line].remaining
+      and uses(parts[..at], placing.line) < line.remaining
   }
 }

@@ -23,6 +23,9 @@ SPEC.md leaves these open. Each has the answer that the library gives today.
 5. Every cut is committed before it reaches the saw.
 6. Each part that's chosen begins a most valuable plan for the wood seen so far, unless the search
    reached the caller's limit.
+7. Every call returns, and none panics, once the saw and the order have been accepted.
+8. A search stops at the caller's limit, as soon as it has a plan and has finished its current round
+   of placings.
 
 ## Other rules that a user would notice
 - A part is chosen at the last slice before any wanted part's first cut could pass the saw. The

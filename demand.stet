@@ -16,6 +16,12 @@ pub data Starts { first: Int, last: Int } where first <= last
 
 pub spec fn Starts.has(self, position: Int) -> Bool { @first <= position <= @last }
 
+pub spec fn are_in_order(starts: [Starts]) -> Bool {
+  every i in 0..starts.size {
+    every j in 0..i { starts[j].last < starts[i].first }
+  }
+}
+
 pub data Demand {
   // The line's index in the order.
   line: Size,
@@ -33,9 +39,9 @@ pub spec fn Demand.can_start_at(self, position: Int) -> Bool {
 
 pub spec fn Demand.is_wanted(self) -> Bool { @quantity > 0 and not @starts.is_empty() }
 
-// Whether the part and its cut lie between `start` and `end`, wherever it begins.
+// Whether the part's starts are in order, and keep it and its cut between `start` and `end`.
 pub spec fn Demand.is_within(self, start: Int, end: Int) -> Bool {
-  every starts in @starts {
+  are_in_order(@starts) and every starts in @starts {
     starts.first >= max(start, end - max_reach) and starts.last + @span <= end
   }
 }
@@ -43,6 +49,11 @@ pub spec fn Demand.is_within(self, start: Int, end: Int) -> Bool {
 // Returns the first place that the part can begin, at `position` or after it.
 pub fn Demand.first_start(self, position: Int) -> Int? {
   claim if result is some(start) { start >= position and @can_start_at(start) }
+  claim every other: Int {
+    if are_in_order(@starts) and other >= position and @can_start_at(other) {
+      result is some(start) and start <= other
+    }
+  }
 
   starts = try @starts.get(@starts.partition_point(each => each.last < position))
   max(starts.first, position)
@@ -51,6 +62,11 @@ pub fn Demand.first_start(self, position: Int) -> Int? {
 // Returns the last place that the part can begin, at `position` or before it.
 pub fn Demand.last_start(self, position: Int) -> Int? {
   claim if result is some(start) { start <= position and @can_start_at(start) }
+  claim every other: Int {
+    if are_in_order(@starts) and other <= position and @can_start_at(other) {
+      result is some(start) and start >= other
+    }
+  }
 
   starts = try @starts.last_where(each => each.first <= position)
   min(starts.last, position)

@@ -1,6 +1,6 @@
 // What's been seen of a board so far, with its slices merged into graded stretches.
 
-import ./demand { Starts }
+import ./demand { Starts, are_in_order }
 import ./wood { Grade, Length, Part, Slice, grade_of, max_length, spoils }
 
 // A distance from the board's leading end.
@@ -139,6 +139,7 @@ pub fn Scan.earliest_start(self, part: Part) -> Position {
 // Returns every place that the part could begin, if it has to finish by `end`.
 pub fn Scan.starts(self, part: Part, end: Int) -> List<Starts> {
   proved require -max_length <= end <= @length
+  claim are_in_order(result)
   claim every starts in result { @front <= starts.first <= starts.last <= end - part.length }
   claim every starts in result {
     every start in starts.first..=starts.last { has_room(@history, part, start) }

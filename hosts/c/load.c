@@ -9,7 +9,7 @@
 #define EXPECT(condition) \
   do { if (!(condition)) { printf("load.c:%d: failed: %s\n", __LINE__, #condition); exit(1); } } while (0)
 
-enum { MAX_LINES = 100, MAX_BOARD_MM = 6000, BOARDS = 1000 };
+enum { MAX_LINES = 1000, MAX_BOARD_MM = 6000, BOARDS = 1000 };
 
 // Processor time. It's about twenty times what the slowest call takes, to allow for a slow machine.
 enum { MAX_CALL_MS = 1000 };
@@ -121,8 +121,7 @@ static void add_time(Job *job, double start) {
   if (taken > job->slowest_ms) job->slowest_ms = taken;
 }
 
-static void run_board(Job *job, sawyer_Chooser *chooser) {
-  int count = make_board(job);
+static void run_board(Job *job, sawyer_Chooser *chooser, int count) {
   job->scanned = job->front = 0;
   double start = now_ms();
   for (int i = 0; i < count; i++) {
@@ -159,7 +158,7 @@ static void run_load(const Load *load) {
 
     int share = load->lines * load->most_of_each / 8;
     for (int i = 0; i < share && boards < BOARDS && !sawyer_Chooser_is_filled(&made.ok); i++, boards++) {
-      run_board(&job, &made.ok);
+      run_board(&job, &made.ok, make_board(&job));
     }
 
     for (int i = 0; i < load->lines; i++) EXPECT(sawyer_Chooser_remaining(&made.ok, i).value == job.left[i]);
@@ -172,6 +171,37 @@ static void run_load(const Load *load) {
   EXPECT(hurried == load->hurried_plans);
 }
 
+// Rails of many lengths compete for one clear stretch, and cheap supports can fill the knotty wood
+// after it in thousands of ways.
+static void make_rival_rails(Job *job) {
+  int64_t mm = job->load->units_per_mm;
+  for (int i = 0; i < job->load->lines; i++) {
+    int64_t length = 100 * mm + below(300 * mm);
+    sawyer_Part support = {.length = length, .width = mm, .grade = sawyer_Grade_sound, .value = length / 100, .quantity = 50};
+    sawyer_Part rail = {.length = (1400 + i) * mm, .width = mm, .grade = sawyer_Grade_clear, .value = 100000 * i, .quantity = 1};
+    job->order[i] = i < 10 ? support : rail;
+  }
+  for (int i = 0; i < MAX_BOARD_MM; i++) {
+    job->slices[i] = (sawyer_Slice){.length = mm, .width = mm, .defects = {.small_knot = i >= 2400}};
+  }
+}
+
+// Cuts one board with a search limit of 0, to time the work that the limit doesn't cover.
+static void run_awkward_board(const char *name, void make(Job *)) {
+  static const Load load = {.lines = MAX_LINES, .units_per_mm = 1000};
+  static Job job;
+  job = (Job){.load = &load, .saw = {.blade_width = 1000, .distance = 7000000, .longest_slice = 1000}};
+  make(&job);
+  for (int i = 0; i < MAX_LINES; i++) job.left[i] = job.order[i].quantity;
+
+  sawyer_ChooserOrPartTooLong made = sawyer_Chooser_new(&job.saw, (sawyer_PartSlice){job.order, MAX_LINES}, 0);
+  EXPECT(made.kind == sawyer_ChooserOrPartTooLong_ok);
+  run_board(&job, &made.ok, MAX_BOARD_MM);
+  sawyer_drop_Chooser(&made.ok);
+  printf("%-28s slowest call %6.2f ms\n", name, job.slowest_ms);
+}
+
 int main(void) {
   for (size_t i = 0; i < sizeof loads / sizeof *loads; i++) run_load(&loads[i]);
+  run_awkward_board("1,000 lines, rival rails", make_rival_rails);
 }

@@ -31,6 +31,9 @@ pub fn Ceiling.new(demands: [Demand], end: End) -> Ceiling? {
   claim terminates
   claim if result is some(ceiling) { ceiling.reaches(end) }
 
+  // The search limit doesn't cover this work, so it may only try each line once for each position.
+  claim Demand.last_start.calls.size <= demands.size * (resolution + 1)
+
   first = try demands.filter_map(demand => demand.first_start(0)).min()
   grain = (end - first).ceil_div(resolution)
   if demands.any(demand => demand.span < grain) { return none }

@@ -9,7 +9,9 @@ data Step { position: Int, value: Int }
 
 // Each part takes up some of the wood, which is what keeps a step's value inside an Int.
 spec fn Step.is_within(self, end: Int, grain: Int) -> Bool {
-  @position >= end - max_reach and 0 <= @value <= max_value * (end + grain - @position)
+  @position >= end - max_reach
+    and @position % grain == 0
+    and 0 <= @value <= max_value * (end + grain - @position)
 }
 
 // It only has a step where the value changes, so its size doesn't follow the caller's unit of
@@ -45,25 +47,21 @@ pub fn Ceiling.new(demands: [Demand], end: End) -> Ceiling? {
   loop {
     invariant steps.size > 0 and end <= steps[0].position < end + grain
     invariant bases.size == demands.size and every base in bases { 0 <= base < steps.size }
-    invariant every step in steps { step.is_within(end, grain) }
-    decreases max_value * (max_reach + grain) - steps[steps.size - 1].value
+    invariant every step in steps { step.is_within(end, grain) and step.position >= first }
+    invariant steps[steps.size - 1].position + (steps.size - 1) * grain <= steps[0].position
+    invariant Demand.last_start.calls.size <= demands.size * (steps.size - 1)
+    decreases steps[steps.size - 1].position
 
-    highest = steps[steps.size - 1].value
     var next: Step? = none
     for index, demand in demands {
       invariant bases.size == demands.size and every base in bases { 0 <= base < steps.size }
-      invariant if next is some(found) { found.value > highest and found.is_within(end, grain) }
-
-      while steps[bases[index]].value + demand.value <= highest {
-        invariant bases.size == demands.size and every base in bases { 0 <= base < steps.size }
-        decreases steps.size - bases[index]
-
-        bases[index] += 1
+      invariant Demand.last_start.calls.size <= demands.size * (steps.size - 1) + index
+      invariant if next is some(found) {
+        found.is_within(end, grain)
+          and first <= found.position <= steps[steps.size - 1].position - grain
       }
 
-      base = steps[bases[index]]
-      start = demand.last_start(base.position - demand.span) else continue
-      step = Step { position: start.round_up(grain), value: base.value + demand.value }
+      step = next_step(steps, demand, end, grain, edit bases[index]) else continue
       if next is some(found) and (found.position, found.value) >= (step.position, step.value) {
         continue
       }
@@ -71,13 +69,45 @@ pub fn Ceiling.new(demands: [Demand], end: End) -> Ceiling? {
       next = step
     }
 
-    // A second step at one position would be of no use, and each later part could double them.
-    step = next else break
-    edit last = steps[steps.size - 1]
-    if step.position < last.position { steps.push(step) } else { last.value = step.value }
+    steps.push(next else break)
   }
 
+  prove (steps.size - 1) * grain < (resolution + 1) * grain
+  prove steps.size <= resolution + 1
   Ceiling { steps }
+}
+
+// Returns the step at the last position where the demand's part would raise the ceiling, and moves
+// `base` on to the step that follows that part.
+fn next_step(steps: [Step], demand: Demand, end: End, grain: Int, edit base: Int) -> Step? {
+  proved require 0 <= base < steps.size and 0 < grain <= demand.span and demand.is_within(0, end)
+  proved require every step in steps { step.is_within(end, grain) }
+  claim 0 <= base < steps.size
+  claim Demand.last_start.calls.size <= 1
+  claim if result is some(step) {
+    step.is_within(end, grain)
+      and demand.starts[0].first <= step.position <= steps[steps.size - 1].position - grain
+  }
+
+  highest = steps[steps.size - 1]
+  while steps[base].value + demand.value <= highest.value {
+    decreases steps.size - base
+
+    base += 1
+  }
+
+  latest = try demand.last_start(min(steps[base].position - demand.span, highest.position - grain))
+  position = latest.round_up(grain)
+
+  // A step is never raised later, so it has to count all the wood that the part could leave.
+  soonest = demand.first_start(position - grain + 1) else panic("`latest` is such a start")
+  while base + 1 < steps.size and steps[base + 1].position >= soonest + demand.span {
+    decreases steps.size - base
+
+    base += 1
+  }
+
+  Step { position, value: steps[base].value + demand.value }
 }
 
 // Returns the most that the wood from `position` on could be worth.

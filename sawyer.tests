@@ -173,6 +173,16 @@ test "a board that tapers is planned quickly, though each wider part is worth tw
   expect parts_in(pieces + chooser.finish()) == List.filled_by(30, at => (29 - at, at * 100))
 }
 
+test "a board with thousands of defects is planned quickly" {
+  order = List.filled(700, Part { ..support, length: 4, quantity: 1 })
+  var chooser = Chooser.new(Saw { ..saw, distance: 70_000 }, order)
+  for _ in 0..8000 {
+    expect (chooser.feed(4) + chooser.feed(4, large_knot)).is_empty()
+  }
+
+  expect parts_in(chooser.finish()).size == 700
+}
+
 test "the largest and smallest numbers can be used together" {
   huge_saw = Saw { blade_width: 1, distance: max_length, longest_slice: max_length / 2 }
   huge = Part {

@@ -68,7 +68,7 @@ pub fn Demand.last_start(self, position: Int) -> Int? {
     }
   }
 
-  starts = try @starts.last_where(each => each.first <= position)
+  starts = try @starts.get(@starts.partition_point(each => each.first <= position) - 1)
   min(starts.last, position)
 }
 

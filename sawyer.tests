@@ -166,6 +166,23 @@ test "the default limit also stops each search while the board is still arriving
   expect parts_in(chooser.push(long_slice)).size == 2 and chooser.hurried_plans() == 2
 }
 
+test "a short, valuable part doesn't take the only place for a rail" {
+  bracket = Part { ..support, length: 300, value: 1500, quantity: 1 }
+  supports = List.filled_by(8, size => Part {
+    ..support,
+    length: 200 + 15 * size,
+    value: 200 + 15 * size,
+    quantity: 4,
+  })
+
+  var chooser = Chooser.new(
+    Saw { ..saw, distance: 7000 },
+    [Part { ..rail, value: 10_000, quantity: 1 }, bracket] + supports,
+  )
+  pieces = chooser.feed(2400) + chooser.feed(3600, small_knot) + chooser.finish()
+  expect parts_in(pieces).first() == (0, 0)
+}
+
 test "a board that tapers is planned quickly, though each wider part is worth twice the last" {
   order = List.filled_by(30, size => Part { ..rail, length: 96, width: size + 1, value: 1 << size })
   var chooser = Chooser.new(saw, order), pieces = List<Piece>()

@@ -124,6 +124,29 @@ test "the best plan is the same in a unit that's too fine for the ceiling to fol
   expect plan.value == coarse.value and plan.lines().first() == coarse.lines().first()
 }
 
+test "a part that's worth more than all the rest keeps its one or two places, whatever the limit" (
+  seed: u64,
+) {
+  var rng = random.new(seed)
+  rest = List.filled_by(1 + rng.below(5), line => {
+    anywhere(line + 1, 1 + rng.below(9), 1 + rng.below(30), 1 + rng.below(3), 100)
+  })
+
+  // Each place has room for just one rail.
+  places =
+    [rng.below(10), 55 + rng.below(10)].map(first => Starts { first, last: first + rng.below(5) })
+  rail = Demand {
+    line: 0,
+    span: 30,
+    value: 1 + rest.sum(demand => demand.value * demand.quantity),
+    quantity: each(1, 2, 9),
+    starts: places.first_items(each(1, 2)),
+  }
+
+  plan = best_plan([rail] + rest, 0, 100, limit: each(0, 50))
+  expect plan.lines().count(line => line == 0) == min(rail.quantity, rail.starts.size)
+}
+
 test "parts that are far shorter than the wood are all planned" {
   expect best_plan([anywhere(0, 2, 1, 99_999, 100_000)], 0, 100_000).value == 50_000
 }

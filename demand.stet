@@ -55,8 +55,27 @@ pub fn Demand.first_start(self, position: Int) -> Int? {
     }
   }
 
-  starts = try @starts.get(@starts.partition_point(each => each.last < position))
+  starts = try @starts_from(position).first()
   max(starts.first, position)
+}
+
+// Returns a limit on how many of `wanted` parts fit from `position` on. It's exact if it's 2 or
+// less.
+pub fn Demand.most_that_fit(self, wanted: Int, position: Int) -> Int {
+  proved require wanted >= 0 and are_in_order(@starts)
+  proved require every starts in @starts { starts.first >= 0 }
+  claim 0 <= result <= wanted
+
+  last = @starts.last()?.last else return 0
+  if last < position { return 0 }
+  if wanted <= 1 { return wanted }
+
+  first = max(@starts_from(position)[0].first, position)
+  1 + min(wanted - 1, (last - first) / @span)
+}
+
+fn Demand.starts_from(self, position: Int) -> [Starts] {
+  @starts[@starts.partition_point(each => each.last < position)..]
 }
 
 // Returns the last place that the part can begin, at `position` or before it.

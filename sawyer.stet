@@ -25,7 +25,7 @@ spec fn Chooser.is_between_boards(self) -> Bool {
   @cutter.scan.length == 0 and @cutter.scan.history.is_empty() and @cutter.pieces.is_empty()
 }
 
-// A limit that orders of up to 100 lines seldom reach. It takes about 10 ms when they do.
+// With an order of up to 100 lines, a search that reaches this limit takes about 10 to 30 ms.
 export const default_search_limit = 200_000
 
 // `search_limit` is how many placings of a part one plan may try before it settles for the best so

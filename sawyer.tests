@@ -127,15 +127,20 @@ test "a slice that's refused adds nothing to the board" {
 }
 
 test "a plan that reaches the search limit is counted" {
-  // The most promising start is with the short part, because two of those would be best.
-  order = [Part { ..support, length: 1000, value: 60, quantity: 1 }, Part { ..rail, value: 70 }]
+  // The most promising start is with the first part, because two of those would be best.
+  order = [
+    Part { ..support, length: 1000, value: 60, quantity: 1 },
+    Part { ..rail, value: 95 },
+    Part { ..support, length: 900, value: 30, quantity: 1 },
+    Part { ..support, length: 900, value: 29, quantity: 1 },
+  ]
 
   var patient = Chooser.new(saw, order)
   expect parts_in(patient.feed(2400) + patient.finish()) == [(1, 0)]
   expect patient.hurried_plans() == 0
 
   var hurried = Chooser.new(saw, order, search_limit: 0)
-  expect parts_in(hurried.feed(2400) + hurried.finish()) == [(0, 0)]
+  expect parts_in(hurried.feed(2400) + hurried.finish()) == [(0, 0), (2, 1004)]
   expect hurried.hurried_plans() == 1
 }
 

@@ -252,17 +252,19 @@ fn Search.branch_from(edit self, position: Int, so_far: Score?) -> Bool {
 }
 
 // Returns a limit on what the wood from `position` is worth, once one more of `taken` is cut. One
-// of its two limits knows the defects, and the other knows the quantities.
+// of its two limits knows just where the defects are, and the other knows the quantities.
 fn Search.most_from(self, position: Int, taken: Size) -> Int {
   proved require @end - max_reach <= position <= @end and taken < @left.size and @left[taken] > 0
   claim 0 <= result <= max_value * (@end - position)
 
-  if_perfect = @most_if_perfect(position, taken)
-  if @ceiling is some(ceiling) { min(ceiling.at(position), if_perfect) } else { if_perfect }
+  if_packed = @most_if_packed(position, taken)
+  if @ceiling is some(ceiling) { min(ceiling.at(position), if_packed) } else { if_packed }
 }
 
-// This supposes that the wood has no defects, and that a fraction of a part is worth having.
-fn Search.most_if_perfect(self, position: Int, taken: Size) -> Int {
+// This supposes that parts never compete for the same good wood, and that a fraction of one is
+// worth having. It leaves out those whose places have been passed, or a start that spoils a rail
+// would look as good as one that doesn't.
+fn Search.most_if_packed(self, position: Int, taken: Size) -> Int {
   proved require @end - max_reach <= position <= @end and taken < @left.size and @left[taken] > 0
   claim 0 <= result <= max_value * (@end - position)
 
@@ -270,7 +272,7 @@ fn Search.most_if_perfect(self, position: Int, taken: Size) -> Int {
   for index, demand in @demands {
     invariant room >= 0 and 0 <= total <= max_value * (@end - position - room)
 
-    count = @left[index] - Int(index == taken)
+    count = demand.most_that_fit(@left[index] - Int(index == taken), position)
     if count > room / demand.span { return total + room * demand.value / demand.span }
     total += count * demand.value
     room -= count * demand.span

@@ -28,7 +28,7 @@ static const Load loads[] = {
   {"6 lines", 6, 200, 1, 3500, 700, false, 0},
   {"30 lines", 30, 40, 1, 3500, 700, false, 0},
   {"30 lines, whole boards", 30, 40, 1, 7000, 700, false, 0},
-  {"30 lines, 1 to 3 of each", 30, 3, 10, 7000, 700, false, 2},
+  {"30 lines, 1 to 3 of each", 30, 3, 10, 7000, 700, false, 1},
   {"the same, flawless", 30, 3, 10, 7000, 1000000, false, 0},
   {"100 lines, 1 to 3 of each", 100, 3, 10, 7000, 700, false, 7},
   {"the same, by length, in um", 100, 3, 1000, 7000, 3000, true, 67},

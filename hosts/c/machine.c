@@ -63,7 +63,7 @@ static void send_to_saw(sawyer_PieceList *pieces, int64_t scanned) {
     if (piece->cut.is_some) printf(", cut at %" PRId64, piece->cut.value.at);
     printf("\n");
   }
-  check(sawyer_try_drop_PieceList(&heap, pieces));
+  sawyer_drop_PieceList(pieces);
 }
 
 static void run_board(sawyer_Chooser *chooser, const Board *board) {

@@ -48,9 +48,7 @@ static _Noreturn void stop_feed(const char *why) {
 }
 
 // The sawyer_try_ functions report a bad argument or a lack of memory, where the plain ones would
-// abort with the board still moving.
-static sawyer_Heap heap;
-
+// abort with the board still moving. Their heap is NULL, so that the two forms can be mixed.
 static void check(sawyer_TryStatus status) {
   if (status != sawyer_RETURNED) stop_feed(sawyer_stopped());
 }
@@ -70,20 +68,20 @@ static void run_board(sawyer_Chooser *chooser, const Board *board) {
   for (int64_t scanned = 0; scanned < board->length;) {
     sawyer_Slice slice = scan(board, scanned);
     sawyer_PieceListOrBadSlice pushed;
-    check(sawyer_try_Chooser_push(&heap, chooser, &slice, &pushed));
+    check(sawyer_try_Chooser_push(NULL, chooser, &slice, &pushed));
     if (pushed.kind == sawyer_PieceListOrBadSlice_failed) stop_feed("the scanner gave a bad slice");
     scanned += slice.length;
     send_to_saw(&pushed.ok, scanned);
   }
 
   sawyer_PieceList rest;
-  check(sawyer_try_Chooser_finish(&heap, chooser, &rest));
+  check(sawyer_try_Chooser_finish(NULL, chooser, &rest));
   send_to_saw(&rest, board->length);
 }
 
 int main(void) {
   sawyer_ChooserOrPartTooLong made;
-  check(sawyer_try_Chooser_new(&heap, &saw, (sawyer_PartSlice){order, COUNT(order)}, sawyer_default_search_limit, &made));
+  check(sawyer_try_Chooser_new(NULL, &saw, (sawyer_PartSlice){order, COUNT(order)}, sawyer_default_search_limit, &made));
   if (made.kind == sawyer_ChooserOrPartTooLong_failed) stop_feed("a part is too long for this saw");
 
   for (size_t i = 0; i < COUNT(boards) && !sawyer_Chooser_is_filled(&made.ok); i++) {
@@ -94,5 +92,5 @@ int main(void) {
   for (size_t i = 0; i < COUNT(order); i++) {
     printf("%s: %" PRId64 " still to cut\n", names[i], sawyer_Chooser_remaining(&made.ok, (int64_t)i).value);
   }
-  sawyer_free_heap(&heap);  // This frees the chooser too.
+  sawyer_drop_Chooser(&made.ok);
 }

@@ -66,8 +66,28 @@ static void a_chooser_outlives_its_order_and_a_bad_slice(void) {
   sawyer_drop_Chooser(&made.ok);
 }
 
+static void a_rejected_order_leaves_a_running_chooser_alone(void) {
+  sawyer_ChooserOrPartTooLong running, next;
+  EXPECT(sawyer_try_Chooser_new(NULL, &saw, (sawyer_PartSlice){&rail, 1}, 0, &running) == sawyer_RETURNED);
+
+  for (int i = 0; i < 240; i++) {
+    EXPECT(sawyer_try_Chooser_new(NULL, &saw, (sawyer_PartSlice){&(sawyer_Part){0}, 1}, 0, &next) != sawyer_RETURNED);
+
+    sawyer_PieceListOrBadSlice pushed = sawyer_Chooser_push(&running.ok, &(sawyer_Slice){.length = 10, .width = 140});
+    EXPECT(pushed.kind == sawyer_PieceListOrBadSlice_ok);
+    sawyer_drop_PieceList(&pushed.ok);
+  }
+
+  sawyer_PieceList pieces;
+  EXPECT(sawyer_try_Chooser_finish(NULL, &running.ok, &pieces) == sawyer_RETURNED);
+  EXPECT(pieces.size == 1 && sawyer_Chooser_is_filled(&running.ok));
+  sawyer_drop_PieceList(&pieces);
+  sawyer_drop_Chooser(&running.ok);
+}
+
 int main(void) {
   values_out_of_range_are_rejected();
   a_part_that_is_too_long_is_named();
   a_chooser_outlives_its_order_and_a_bad_slice();
+  a_rejected_order_leaves_a_running_chooser_alone();
 }

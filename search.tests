@@ -105,10 +105,10 @@ test "a plan fits, and is worth as much as any other" (seed: u64) {
   expect plan.value == most_value(demands, edit left, 0)
 }
 
-test "the best plan is the same in a unit that's too fine for the ceiling to follow" (seed: u64) {
-  demands = random_demands(seed)
-  scale = 100_003
-  fine = demands.map(demand => Demand {
+const scale = 100_003
+
+fn in_fine_unit(demands: [Demand]) -> List<Demand> {
+  demands.map(demand => Demand {
     ..demand,
     span: demand.span * scale,
     starts: demand.starts.map(each => Starts {
@@ -116,12 +116,34 @@ test "the best plan is the same in a unit that's too fine for the ceiling to fol
       last: each.last * scale,
     }),
   })
+}
 
+test "the best plan is the same in a unit that's too fine for the ceiling to follow" (seed: u64) {
+  demands = random_demands(seed)
+  fine = in_fine_unit(demands)
   plan = best_plan(fine, 0, board_end * scale)
   expect worth(plan, fine) == plan.value
 
   coarse = best_plan(demands, 0, board_end)
   expect plan.value == coarse.value and plan.lines().first() == coarse.lines().first()
+}
+
+test "a plan is still the best when one part is too short for there to be a ceiling" (seed: u64) {
+  demands = random_demands(seed)
+  end = board_end * scale + 1
+
+  // It only fits after all the others.
+  speck = Demand {
+    line: demands.size,
+    span: 1,
+    value: 1,
+    quantity: 1,
+    starts: [Starts { first: end - 1, last: end - 1 }],
+  }
+
+  fine = in_fine_unit(demands) + [speck]
+  var left: List<Int> = demands.map(demand => demand.quantity)
+  expect worth(best_plan(fine, 0, end), fine) == most_value(demands, edit left, 0) + 1
 }
 
 test "a part that's worth more than all the rest keeps its one or two places, whatever the limit" (

@@ -10,6 +10,7 @@ pub fn cut_order(
   saw: Saw,
   order: [Part],
   boards: [List<Slice>],
+  search_limit: Size,
   index: Size,
 ) -> (List<Piece>, Int?) {
   require index < order.size
@@ -18,7 +19,7 @@ pub fn cut_order(
     result.1 is some(left) and count_of(index, result.0) + left == order[index].quantity
   }
 
-  var chooser = Chooser.new(saw, order), pieces = List<Piece>()
+  var chooser = Chooser.new(saw, order, search_limit), pieces = List<Piece>()
   for board in boards {
     invariant chooser.remaining(index) is some(left)
       and count_of(index, pieces) + left == order[index].quantity
@@ -33,9 +34,17 @@ pub fn cut_order(
   (pieces, chooser.remaining(index))
 }
 
-// Cuts one board. No wood is lost or made up, and the blade never touches a part, whether that was
-// committed before the cut or after it.
-pub fn cut_board(saw: Saw, order: [Part], board: [Slice]) -> List<Piece> {
+// The workshop isn't told to stop while a part is missing, or to go on when none is.
+pub proof fn is_filled_just_when_nothing_remains(chooser: Chooser) {
+  claim chooser.is_filled() == every index: Int { (chooser.remaining(index) else 0) == 0 }
+}
+
+// Cuts any one of an order's boards. No wood is lost or made up, and the blade never touches a
+// part, whether that was committed before the cut or after it.
+pub fn cut_board(edit chooser: Chooser, board: [Slice]) -> List<Piece> {
+  spec saw = old chooser.cutter.saw
+
+  proved require chooser.is_between_boards()
   claim if succeeds {
     result.sum(piece => piece.length + piece.kerf()) == board.sum(slice => slice.length)
   }
@@ -46,7 +55,7 @@ pub fn cut_board(saw: Saw, order: [Part], board: [Slice]) -> List<Piece> {
     }
   }
 
-  var chooser = Chooser.new(saw, order), pieces = List<Piece>()
+  var pieces = List<Piece>()
   for at, slice in board {
     invariant pieces == chooser.cutter.pieces and chooser.cutter.saw == saw
     invariant chooser.cutter.scan.length == board[..at].sum(each => each.length)

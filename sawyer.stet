@@ -21,7 +21,7 @@ pub type Chooser { pub readonly cutter: Cutter, search_limit: Size, hurried_plan
   claim not @cutter.has_ended and not @cutter.is_due()
   claim every method { @search_limit == old @search_limit }
 
-spec fn Chooser.is_between_boards(self) -> Bool {
+pub spec fn Chooser.is_between_boards(self) -> Bool {
   @cutter.scan.length == 0 and @cutter.scan.history.is_empty() and @cutter.pieces.is_empty()
 }
 
@@ -60,6 +60,10 @@ export fn Chooser.push(edit self, slice: Slice) -> List<Piece> fails BadSlice {
     == (0 < slice.length <= before.saw.longest_slice
       and slice.width >= 0
       and scanned <= max_position)
+  claim if fails :no_length { slice.length <= 0 }
+  claim if fails :too_long { slice.length > before.saw.longest_slice }
+  claim if fails :negative_width { slice.width < 0 }
+  claim if fails :board_too_long { scanned > max_position }
   claim if fails { identical(self, old self) }
   claim @cutter.saw == before.saw
 

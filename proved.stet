@@ -1,8 +1,8 @@
 // Claims about several calls, worded as the harm that must never happen. Nothing runs this file.
 
-import ./cutter { Piece, Saw, count_of, tiles }
+import ./cutter { Line, Piece, Saw, count_of, counts_down, tiles }
 import ./sawyer { Chooser }
-import ./wood { Part, Slice }
+import ./wood { Part, Slice, spoils }
 
 // Cuts an order from any number of boards. However bad the slices are, the workshop never gets more
 // of a part than it ordered, and it's told truly how many are still to come.
@@ -43,6 +43,7 @@ pub proof fn is_filled_just_when_nothing_remains(chooser: Chooser) {
 // part, whether that was committed before the cut or after it.
 pub fn cut_board(edit chooser: Chooser, board: [Slice]) -> List<Piece> {
   spec saw = old chooser.cutter.saw
+  spec lines = old chooser.cutter.lines
 
   proved require chooser.is_between_boards()
   claim if succeeds {
@@ -55,8 +56,23 @@ pub fn cut_board(edit chooser: Chooser, board: [Slice]) -> List<Piece> {
     }
   }
 
+  // No part has any of a slice that would spoil it.
+  claim if succeeds {
+    every piece in result {
+      every at in 0..board.size { not is_spoiled_by(piece, lines, board, at) }
+    }
+  }
+
   var pieces = List<Piece>()
   for at, slice in board {
+    invariant counts_down(lines, pieces, chooser.cutter.lines)
+    invariant chooser.cutter.scan.history.size == at
+      and every i, seen in chooser.cutter.scan.history {
+        seen.slice == board[i]
+          and seen.start == board[..i].sum(each => each.length)
+          and seen.end == seen.start + board[i].length
+      }
+
     invariant pieces == chooser.cutter.pieces and chooser.cutter.saw == saw
     invariant chooser.cutter.scan.length == board[..at].sum(each => each.length)
 
@@ -78,6 +94,14 @@ proof fn blade_spares_parts(pieces: [Piece], end: Int, saw: Saw) {
   prove every i in 0..pieces.size {
     every j in 0..i { pieces[j].next_start() <= pieces[i].start }
   }
+}
+
+spec fn is_spoiled_by(piece: Piece, lines: [Line], board: [Slice], at: Int) -> Bool {
+  :part(index) = piece.kind else return false
+  start = board[..at].sum(each => each.length)
+  start < piece.start + piece.length
+    and piece.start < start + board[at].length
+    and spoils(board[at], lines[index].part)
 }
 
 // Whether the blade overlaps `other`, which is a part, as it makes the cut after `piece`.

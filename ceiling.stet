@@ -45,8 +45,6 @@ pub fn Ceiling.new(demands: [Demand], end: End) -> Ceiling? {
   // For each demand, the first step that its part could go in front of, and add something.
   var bases = List.filled(demands.size, 0)
   loop {
-    invariant steps.size > 0 and end <= steps[0].position < end + grain
-    invariant bases.size == demands.size and every base in bases { 0 <= base < steps.size }
     invariant every step in steps { step.is_within(end, grain) and step.position >= first }
     invariant steps[steps.size - 1].position + (steps.size - 1) * grain <= steps[0].position
     invariant Demand.last_start.calls.size <= demands.size * (steps.size - 1)

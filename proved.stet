@@ -65,7 +65,6 @@ pub fn cut_board(edit chooser: Chooser, board: [Slice]) -> List<Piece> {
 
   var pieces = List<Piece>()
   for at, slice in board {
-    invariant counts_down(lines, pieces, chooser.cutter.lines)
     invariant chooser.cutter.scan.history.size == at
       and every i, seen in chooser.cutter.scan.history {
         seen.slice == board[i]

@@ -13,7 +13,16 @@ SPEC.md leaves these open. Each has the answer that the library gives today.
   is refused. Otherwise shorter parts would take its wood, and it would seldom or never be cut.
 - **What if the best plan can't be found in time?** The board doesn't wait, and the problem is a
   knapsack, so the caller limits the search. The best plan found by then is used, and the caller
-  can see how often that happened.
+  can see how often that happened. Such a plan can lose a rail. If two different rails each need one
+  of a board's two clear stretches, a short, valuable part may take the first. That cost one board a
+  quarter of its value, even at 100 times the default limit. The alternative is a search that shares
+  its limit among a plan's possible first parts.
+- **Is the limit for a plan or for a call?** For a plan, so a push that commits many parts can take
+  many times as long. Sharing it would bound the call, and give the later parts worse plans.
+- **Should a part wait when only the waste before it is due?** It doesn't. After a split end, a slat
+  may be committed over the start of a rail that's nearly all been scanned. Committing just the trim
+  would save that rail. With 2.4 m rails, a `distance` of 3 m gave 1.4% fewer of them than seeing
+  each board whole.
 
 ## Rules that must always hold
 1. No part contains a defect that its grade forbids, or wood that's too narrow for it.

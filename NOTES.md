@@ -1,28 +1,7 @@
 # Notes
 
 ## Open questions
-SPEC.md leaves these open. Each has the answer that the library gives today.
-
-- **Which defects does each grade forbid?** Clear forbids them all. Sound allows stain and small
-  knots. Rustic allows large knots too. No grade allows a split or rot. The scanner decides which
-  knots are small.
-- **Does a cut that takes less than a blade's width count as a whole one?** No. Where the blade
-  overhangs an end of the board, or the cut before it, only the wood that it removes is counted.
-  Such a shaving cut is allowed, so a saw that can't make one isn't catered for.
-- **What about a part that's too long to be scanned whole before its first cut is due?** The order
-  is refused. Otherwise shorter parts would take its wood, and it would seldom or never be cut.
-- **What if the best plan can't be found in time?** The board doesn't wait, and the problem is a
-  knapsack, so the caller limits the search. The best plan found by then is used, and the caller
-  can see how often that happened. Such a plan can lose a rail. If two different rails each need one
-  of a board's two clear stretches, a short, valuable part may take the first. That cost one board a
-  quarter of its value, even at 100 times the default limit. The alternative is a search that shares
-  its limit among a plan's possible first parts.
-- **Is the limit for a plan or for a call?** For a plan, so a push that commits many parts can take
-  many times as long. Sharing it would bound the call, and give the later parts worse plans.
-- **Should a part wait when only the waste before it is due?** It doesn't. After a split end, a slat
-  may be committed over the start of a rail that's nearly all been scanned. Committing just the trim
-  would save that rail. With 2.4 m rails, a `distance` of 3 m gave 1.4% fewer of them than seeing
-  each board whole.
+None.
 
 ## Rules that must always hold
 1. No part contains a defect that its grade forbids, or wood that's too narrow for it.
@@ -35,20 +14,54 @@ SPEC.md leaves these open. Each has the answer that the library gives today.
 7. Every call returns, and none panics, once the saw and the order have been accepted.
 8. A search stops at the caller's limit, as soon as it has a plan and has finished its current round
    of placings.
+9. No part reaches into an end trim, or has a defect that its grade forbids within its margin, even
+   in wood that's already committed.
+10. While any part is still wanted, no waste is committed that's longer than the longest waste.
+
+A chop is a cut, so rules 2, 3 and 5 cover it too.
 
 ## Other rules that a user would notice
-- A part is chosen at the last slice before any wanted part's first cut could pass the saw. The
-  chosen part is then committed whole, with the waste before it, and counted off the order.
-- The longest part that can be ordered is `distance - longest_slice - 2 * blade_width`.
-- A plan only counts the wood that's been seen. It doesn't hold a part back for a later board.
-- Of equally valuable plans, the one whose first part begins soonest is used, then the one whose
-  first part is worth most for its length, counting the cut after it, and then the one whose first
-  part comes earliest in the order.
-- A part may begin or end right at a defect, or at an end of the board. To keep a margin or square
-  an end, the scanner reports that wood as defective.
-- Nothing is ripped to width: a part is cut from any wood that's wide enough.
-- Waste isn't chopped up, however long it is. Once the order is filled, each board is one piece of
-  waste, with no cut.
+### The saw and the order
+- Lengths, widths and values in a saw or an order run from 1 to 1,000,000,000. A quantity may be 0.
+  So may the end trim, a margin and the longest waste, which turns them off.
+- Clear forbids every defect. Sound allows stain and small knots. Rustic allows large knots too. No
+  grade allows a split or rot. The scanner decides which knots are small.
+- A line's longest part is
+  `distance - longest_slice - blade_width - max(blade_width, end_trim, margin)`. An order with a
+  longer one is refused, even at a quantity of 0. The refusal names the first such line, and that
+  line's own longest. The saw's answer for its longest part is for a margin of 0.
 - An order can't be changed, and a committed part can't be put back, as after a jam. Make a new
   chooser between boards, from what `remaining` says.
-- Lengths, widths and values in a saw or an order run from 1 to 1,000,000,000. A quantity may be 0.
+
+### Where a part may lie
+- The wood of an end trim is ordinary waste and kerf.
+- A margin may hold kerf, waste or other parts. None is kept from narrow wood, or from a board's ends.
+- Nothing is ripped to width: a part is cut from any wood that's wide enough.
+
+### Plans
+- A plan only counts the wood that's been seen. It doesn't hold a part back for a later board.
+- Until its board ends, a part can be in a plan only once the wood beyond it has been scanned for the
+  greatest of the blade's width, the end trim and its own margin.
+- Of equally valuable plans, the one whose first part begins soonest is used, then the one whose
+  first part is worth most for its length, counting the cut after it but not its margin, and then the
+  one whose first part comes earliest in the order.
+- A search that reaches the caller's limit uses the best plan found by then, and is counted. Such a
+  plan can lose a rail. If two different rails each need one of a board's two clear stretches, a
+  short, valuable part may take the first. That has cost a board a quarter of its value.
+- The limit is for each plan, so a push that commits many parts can take many times as long.
+
+### Cuts
+- Where the blade overhangs an end of the board, or the cut before it, only the wood that it removes
+  is counted. Such a shaving cut is allowed. So a chop may overhang the board's end, and the cut after
+  a chop may be a shaving.
+- Waste that would be longer than the longest waste is chopped from its leading end into pieces of
+  exactly that length, each followed by a cut, until what's left is no longer.
+- Once the order is filled, chopping stops. The rest of that board, and each later board, is one
+  piece of waste, with no cut.
+- A part falls due at the last slice before any wanted part's first cut could pass the saw. The best
+  plan's first part is then committed whole, with the waste before it, and counted off the order. It
+  doesn't wait when only the cut just before it is due.
+- A chop falls due when one more slice could carry past the saw the place that lies one longest waste
+  beyond what's committed. If no part is due, the best plan decides. If the waste before its first
+  part needs no chop, that part is committed. Otherwise, or if nothing fits, that one chop is. This
+  repeats while anything is due.

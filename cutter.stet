@@ -2,7 +2,7 @@
 // part itself, so the library's safety doesn't depend on the search that chooses it.
 
 import ./scan { Position, Scan, Seen, has_room, max_position }
-import ./wood { Length, Part, Quantity, Slice, grade_of }
+import ./wood { Length, Part, Quantity, Setting, Slice, grade_of }
 
 pub data Saw {
   blade_width: Length,
@@ -11,11 +11,16 @@ pub data Saw {
   distance: Length,
   // The longest slice that will be pushed, which is how far the board moves between two calls.
   longest_slice: Length,
+  // No part uses any of this much wood at either end of a board.
+  end_trim: Setting = 0,
 }
 
-// Returns the length of the longest part that can be scanned whole, with a cut at each end, before
-// the first of those cuts is due.
-export fn Saw.longest_part(self) -> Int { @distance - @longest_slice - 2 * @blade_width }
+// Returns the length of the longest part that can be planned before the cut in front of it is due.
+export fn Saw.longest_part(self) -> Int { @distance - @longest_slice - @blade_width - @lookahead() }
+
+// Returns how much wood has to be seen beyond a part, to know that it can be cut however the board
+// goes on.
+fn Saw.lookahead(self) -> Length { max(@blade_width, @end_trim) }
 
 // `part` has the part's index in the order.
 pub type Kind = part(Size) | waste
@@ -34,7 +39,7 @@ pub data Cut {
 pub data Piece { start: Int, length: Int, kind: Kind, cut: Cut? }
 
 // A line of the order, and the first place where its next part could begin.
-pub data Line { part: Part, remaining: Quantity, start: Position = 0 }
+pub data Line { part: Part, remaining: Quantity, start: Position }
 
 pub type Cutter {
   pub readonly saw: Saw,
@@ -47,15 +52,19 @@ pub type Cutter {
 }
   claim every line in @lines { line.part.length <= @saw.longest_part() }
   claim every line in @lines {
-    @scan.front <= line.start <= @scan.length and has_room(@scan.history, line.part, line.start)
+    @saw.usable_start(@scan.front) <= line.start <= max(@scan.length, @saw.end_trim)
+      and has_room(@scan.history, line.part, line.start)
   }
   // No sooner place has room, so no good wood is passed over.
   claim every line in @lines {
-    @scan.is_for(line.part)
-      and every sooner in @scan.front..line.start { not has_room(@scan.history, line.part, sooner) }
+    @scan.is_for(line.part) and every sooner in @saw.usable_start(@scan.front)..line.start {
+      not has_room(@scan.history, line.part, sooner)
+    }
   }
   // **No defects.**
   claim every piece in @pieces { piece.is_good(@lines, @scan.history) }
+  // **Square ends.**
+  claim every piece in @pieces { piece.spares_ends(@saw.end_trim, @scan.length) }
   // **It adds up.**
   claim @pieces.sum(piece => piece.length + piece.kerf()) == @scan.front
   claim tiles(@pieces, @scan.front)
@@ -76,6 +85,11 @@ pub spec fn Piece.is_good(self, lines: [Line], history: [Seen]) -> Bool {
   index < lines.size
     and @length == lines[index].part.length
     and has_room(history, lines[index].part, @start)
+}
+
+// Whether the piece is waste, or else uses none of the trim at either end of `scanned` of wood.
+pub spec fn Piece.spares_ends(self, end_trim: Int, scanned: Int) -> Bool {
+  @kind is :waste or (@start >= end_trim and @start + @length <= scanned - end_trim)
 }
 
 // Whether the pieces and their kerfs cover the board up to `end`, with no gap or overlap.
@@ -131,7 +145,7 @@ pub spec fn count_of(index: Int, pieces: [Piece]) -> Int {
 pub fn Cutter.new(saw: Saw, parts: [Part]) -> Cutter {
   proved require every part in parts { part.length <= saw.longest_part() }
 
-  lines = parts.map(part => Line { part, remaining: part.quantity })
+  lines = parts.map(part => Line { part, remaining: part.quantity, start: saw.end_trim })
   Cutter { saw, lines, scan: Scan.new(parts) }
 }
 
@@ -145,7 +159,7 @@ pub fn Cutter.add(edit self, slice: Slice) {
   grade = grade_of(slice.defects)
   for edit line in @lines {
     if slice_start < line.start + line.part.length and not line.part.accepts(grade, slice.width) {
-      line.start = @scan.length
+      line.start = max(line.start, @scan.length)
     }
   }
 }
@@ -163,10 +177,12 @@ fn Line.first_cut(self, front: Position, saw: Saw) -> Int {
 
 pub fn Cutter.end_scan(edit self) { @has_ended = true }
 
-// Returns how far a part may reach. Until the board ends, there has to be room for the cut after
-// it.
+// Returns how soon a part may begin, once the wood before `front` is committed.
+fn Saw.usable_start(self, front: Position) -> Position { max(front, @end_trim) }
+
+// Returns how far a part may reach.
 pub fn Cutter.usable_end(self) -> Int {
-  if @has_ended { @scan.length } else { @scan.length - @saw.blade_width }
+  @scan.length - if @has_ended { @saw.end_trim } else { @saw.lookahead() }
 }
 
 // Returns whether one of this line's parts is still wanted, and has room in the wood that's been
@@ -204,7 +220,12 @@ pub fn Cutter.cut(edit self, index: Size) {
   @lines[index].remaining -= 1
 
   @scan.cut_off(end + kerf)
-  for edit line in @lines { line.start = @scan.earliest_start(line.part) }
+  for edit line in @lines { line.catch_up(@scan) }
+}
+
+// Finds the line a new start, if its old one has been cut off.
+fn Line.catch_up(edit self, scan: Scan) {
+  if @start < scan.front { @start = scan.earliest_start(@part, scan.front) }
 }
 
 // Commits whatever is left of the board as waste.
@@ -218,7 +239,7 @@ pub fn Cutter.waste_rest(edit self) {
 
   @pieces.push(Piece { start: front, length: @scan.length - front, kind: :waste, cut: none })
   @scan.cut_off(@scan.length)
-  for edit line in @lines { line.start = @scan.length }
+  for edit line in @lines { line.catch_up(@scan) }
 }
 
 pub fn Cutter.next_board(edit self) {
@@ -229,5 +250,5 @@ pub fn Cutter.next_board(edit self) {
   @scan = Scan.new(@lines.map(line => line.part))
   @pieces.clear()
   @has_ended = false
-  for edit line in @lines { line.start = 0 }
+  for edit line in @lines { line.start = @saw.end_trim }
 }

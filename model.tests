@@ -15,6 +15,7 @@ type Model {
   units: List<Slice> = [],
   // Where the next piece has to begin.
   front: Int = 0,
+  has_ended: Bool = false,
   hurried_plans: Int = 0,
 }
 
@@ -25,27 +26,36 @@ table allows(grade: Grade, defects: Defects) -> Bool {
   :reject | _ => false
 }
 
-fn Model.suits(self, part: Part, start: Int, end: Int) -> Bool {
-  @units[start..end].all(unit => unit.width >= part.width and allows(part.grade, unit.defects))
+// Returns those of the units from `start` up to `end` that have been scanned.
+fn Model.seen(self, start: Int, end: Int) -> [Slice] {
+  @units[start.clamp(0, @units.size)..end.clamp(0, @units.size)]
 }
 
-fn Model.fits(self, part: Part, start: Int, end: Int) -> Bool {
-  start + part.length <= end and @suits(part, start, start + part.length)
+// Returns whether the part could begin at `start`, if the wood that's still to come is perfect.
+fn Model.suits(self, part: Part, start: Int) -> Bool {
+  start >= @saw.end_trim
+    and @seen(start, start + part.length)
+      .all(unit => unit.width >= part.width and allows(part.grade, unit.defects))
+}
+
+fn Model.fits(self, part: Part, start: Int) -> Bool {
+  beyond = @units.size - start - part.length
+  beyond >= @saw.end_trim and (@has_ended or beyond >= @saw.blade_width) and @suits(part, start)
 }
 
 // The values that have been worked out, by where the wood starts and what's left of the order.
 type Known = Map<(Int, List<Int>), Int>
 
-// Returns the most that the wood from `start` to `end` could be worth. Each unit is either wasted
+// Returns the most that the wood from `start` on could be worth. Each unit is either wasted
 // or begins a part.
-fn Model.most_value(self, start: Int, end: Int, left: [Int], edit known: Known) -> Int {
-  if start >= end { return 0 }
+fn Model.most_value(self, start: Int, left: [Int], edit known: Known) -> Int {
+  if start >= @units.size { return 0 }
   key = (start, copy left)
   if known.get(key) is some(value) { return value }
 
-  var most = @most_value(start + 1, end, left, edit known)
+  var most = @most_value(start + 1, left, edit known)
   for index in 0..@order.size {
-    most = max(most, @most_beginning_with(index, start, end, left, edit known) else 0)
+    most = max(most, @most_beginning_with(index, start, left, edit known) else 0)
   }
 
   known[key] = most
@@ -53,30 +63,23 @@ fn Model.most_value(self, start: Int, end: Int, left: [Int], edit known: Known) 
 }
 
 // Returns none if the part isn't wanted, or can't begin right at `start`.
-fn Model.most_beginning_with(
-  self,
-  index: Int,
-  start: Int,
-  end: Int,
-  left: [Int],
-  edit known: Known,
-) -> Int? {
+fn Model.most_beginning_with(self, index: Int, start: Int, left: [Int], edit known: Known) -> Int? {
   part = @order[index]
-  if left[index] == 0 or not @fits(part, start, end) { return none }
+  if left[index] == 0 or not @fits(part, start) { return none }
 
   var fewer = copy left
   fewer[index] -= 1
-  part.value + @most_value(start + part.length + @saw.blade_width, end, fewer, edit known)
+  part.value + @most_value(start + part.length + @saw.blade_width, fewer, edit known)
 }
 
 // Returns the order line and the start of the part that a plan has to begin with, by the rule for
 // ties.
-fn Model.first_part(self, end: Int, edit known: Known) -> (Int, Int)? {
-  most = @most_value(@front, end, @left, edit known)
-  for start in @front..end {
+fn Model.first_part(self, edit known: Known) -> (Int, Int)? {
+  most = @most_value(@front, @left, edit known)
+  for start in @front..@units.size {
     var chosen: Int? = none
     for index in 0..@order.size {
-      if @most_beginning_with(index, start, end, @left, edit known) != most { continue }
+      if @most_beginning_with(index, start, @left, edit known) != most { continue }
       if chosen is some(other) and @value_per_unit(index) <= @value_per_unit(other) { continue }
       chosen = index
     }
@@ -98,7 +101,7 @@ fn Model.is_due(self) -> Bool {
     if @left[index] == 0 { continue }
 
     var start = @front
-    while not @suits(part, start, min(start + part.length, @units.size)) { start += 1 }
+    while not @suits(part, start) { start += 1 }
     first_cut = if start == @front { start + part.length } else { start - @saw.blade_width }
     if first_cut < @units.size + @saw.longest_slice - @saw.distance { return true }
   }
@@ -108,18 +111,16 @@ fn Model.is_due(self) -> Bool {
 
 // Checks the pieces that one call committed.
 fn Model.commit(edit self, pieces: [Piece], has_ended: Bool, hurried_plans: Int) {
-  end = if has_ended { @units.size } else { @units.size - @saw.blade_width }
+  @has_ended = has_ended
   is_hurried = hurried_plans > @hurried_plans
   @hurried_plans = hurried_plans
 
   var known: Known = Map()
-  var possible = if pieces.is_empty() { 0 } else { @most_value(@front, end, @left, edit known) }
+  var possible = if pieces.is_empty() { 0 } else { @most_value(@front, @left, edit known) }
   for at, piece in pieces {
     // A push plans again after each part, and a board's end has one plan for all that's left.
     begins_plan = at == 0 or (not has_ended and pieces[at - 1].kind is :part(_))
-    if begins_plan and not is_hurried {
-      expect next_part(pieces[at..]) == @first_part(end, edit known)
-    }
+    if begins_plan and not is_hurried { expect next_part(pieces[at..]) == @first_part(edit known) }
 
     if begins_plan and not has_ended { expect @is_due() }
 
@@ -128,7 +129,7 @@ fn Model.commit(edit self, pieces: [Piece], has_ended: Bool, hurried_plans: Int)
       if pieces.get(at + 1) is some(next) {
         expect next.kind is :part(_)
       } else {
-        expect has_ended and @most_value(@front, end, @left, edit known) == 0
+        expect has_ended and @most_value(@front, @left, edit known) == 0
       }
     }
 
@@ -142,7 +143,7 @@ fn Model.commit(edit self, pieces: [Piece], has_ended: Bool, hurried_plans: Int)
 
     if piece.kind is :part(index) {
       part = @order[index]
-      expect piece.length == part.length and @fits(part, piece.start, end) and @left[index] > 0
+      expect piece.length == part.length and @fits(part, piece.start) and @left[index] > 0
       @left[index] -= 1
       possible -= part.value
     }
@@ -152,7 +153,7 @@ fn Model.commit(edit self, pieces: [Piece], has_ended: Bool, hurried_plans: Int)
 
   // What was committed has cost none of the value that could be seen, unless the library said so.
   if not pieces.is_empty() and not is_hurried {
-    expect possible == @most_value(@front, end, @left, edit known)
+    expect possible == @most_value(@front, @left, edit known)
   }
 }
 
@@ -189,17 +190,24 @@ fn random_slice(edit rng: random.Rng, saw: Saw, rarity: Int) -> Slice {
   }
 }
 
+// Even in a job that has settings, each is sometimes off.
+fn random_setting(edit rng: random.Rng, has_settings: Bool, most: Int) -> Int {
+  if has_settings and rng.below(3) > 0 { 1 + rng.below(most) } else { 0 }
+}
+
 // Returns how many plans were hurried.
-fn run_random_job(seed: u64, search_limit: Size) -> Int {
+fn run_random_job(seed: u64, search_limit: Size, has_settings: Bool) -> Int {
   var rng = random.new(seed)
   blade_width = 1 + rng.below(3)
   longest_slice = 1 + rng.below(4)
   longest_part = 2 + rng.below(14)
   spare = rng.below(3) * rng.below(10)
+  end_trim = random_setting(edit rng, has_settings, 7)
   saw = Saw {
     blade_width,
     longest_slice,
-    distance: longest_part + 2 * blade_width + longest_slice + spare,
+    distance: longest_part + blade_width + max(blade_width, end_trim) + longest_slice + spare,
+    end_trim,
   }
 
   var order = List<Part>()
@@ -230,15 +238,19 @@ fn run_random_job(seed: u64, search_limit: Size) -> Int {
 }
 
 test "each commitment keeps the rules, and begins a most valuable plan" (seed: u64) {
-  expect run_random_job(seed, 1 << 56) == 0
+  expect run_random_job(seed, 1 << 56, has_settings: each(false, true)) == 0
 }
 
 test "a search that's cut short keeps the rules, and says when it may have lost value" (seed: u64) {
-  _ = run_random_job(seed, each(0, 30))
+  _ = run_random_job(seed, each(0, 30), has_settings: each(false, true))
 }
 
 // A tie that the search could get wrong comes up in only a few jobs in a thousand, so these are
 // many, and always the same.
 test "3,000 jobs all break their ties by the rule" {
-  expect run_random_job(u64(each(0..3000)), 1 << 56) == 0
+  expect run_random_job(u64(each(0..3000)), 1 << 56, has_settings: false) == 0
+}
+
+test "3,000 jobs keep the rules with the settings mixed" {
+  expect run_random_job(u64(each(0..3000)), 1 << 56, has_settings: true) == 0
 }

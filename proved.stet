@@ -63,6 +63,13 @@ pub fn cut_board(edit chooser: Chooser, board: [Slice]) -> List<Piece> {
     }
   }
 
+  // No part has any of the trim at either end, though most are committed before the end is seen.
+  claim if succeeds {
+    every piece in result {
+      piece.spares_ends(saw.end_trim, board.sum(slice => slice.length))
+    }
+  }
+
   var pieces = List<Piece>()
   for at, slice in board {
     invariant chooser.cutter.scan.history.size == at

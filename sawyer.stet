@@ -121,6 +121,9 @@ export fn Chooser.finish(edit self) -> List<Piece> {
   // **No defects.**
   claim every piece in board { piece.is_good(before.lines, before.scan.history) }
 
+  // **Square ends.**
+  claim every piece in board { piece.spares_ends(before.saw.end_trim, before.scan.length) }
+
   // **It adds up.**
   claim board.sum(piece => piece.length + piece.kerf()) == before.scan.length
   claim tiles(board, before.scan.length)
@@ -180,11 +183,13 @@ fn plan(cutter: Cutter, search_limit: Size, edit hurried_plans: Int) -> List<Pla
   claim before best_plan(_, _, _, limit) { limit == search_limit }
 
   blade_width = cutter.saw.blade_width
-  end = cutter.usable_end()
+
+  // A board may be shorter than its trim.
+  end = max(cutter.usable_end() + blade_width, 0)
   var demands = List<Demand>()
   for index, line in cutter.lines {
     invariant every demand in demands { demand.line < index and is_true_to(cutter, demand) }
-    invariant every demand in demands { demand.is_within(cutter.scan.front, end + blade_width) }
+    invariant every demand in demands { demand.is_within(cutter.scan.front, end) }
     invariant demands.is_empty() == every earlier in 0..index { not cutter.can_cut(earlier) }
 
     if not cutter.can_cut(index) { continue }
@@ -194,11 +199,11 @@ fn plan(cutter: Cutter, search_limit: Size, edit hurried_plans: Int) -> List<Pla
       span: line.part.length + blade_width,
       value: line.part.value,
       quantity: line.remaining,
-      starts: cutter.scan.starts(line.part, end),
+      starts: cutter.scan.starts(line.part, line.start, cutter.usable_end()),
     })
   }
 
-  best = best_plan(demands, cutter.scan.front, end + blade_width, search_limit)
+  best = best_plan(demands, cutter.scan.front, end, search_limit)
   if best.is_hurried { hurried_plans = hurried_plans.saturating_add(1) }
   best.parts
 }
@@ -211,7 +216,7 @@ spec fn is_true_to(cutter: Cutter, demand: Demand) -> Bool {
     and demand.quantity == line.remaining
     and every start: Int {
       if demand.can_start_at(start) {
-        cutter.scan.front <= start <= cutter.usable_end() - line.part.length
+        line.start <= start <= cutter.usable_end() - line.part.length
           and has_room(cutter.scan.history, line.part, start)
       }
     }
@@ -222,7 +227,7 @@ spec fn is_true_to(cutter: Cutter, demand: Demand) -> Bool {
 spec fn can_follow(cutter: Cutter, parts: [Placing]) -> Bool {
   every at, placing in parts {
     cutter.lines.get(placing.line) is some(line)
-      and cutter.scan.front <= placing.start <= cutter.usable_end() - line.part.length
+      and line.start <= placing.start <= cutter.usable_end() - line.part.length
       and has_room(cutter.scan.history, line.part, placing.start)
       and placing.end == placing.start + line.part.length + cutter.saw.blade_width
       and (at == 0 or parts[at - 1].end <= placing.start)

@@ -34,6 +34,18 @@ fn parts_in(pieces: [Piece]) -> List<(Int, Int)> {
   parts
 }
 
+// Returns a part, with a whole cut after it.
+fn cut_part(line: Size, start: Int, cut_at: Int) -> Piece {
+  Piece { start, length: cut_at - start, kind: :part(line), cut: Cut { at: cut_at, kerf: 4 } }
+}
+
+fn cut_waste(length: Int, cut_at: Int, kerf: Int = 4) -> Piece {
+  Piece { start: cut_at - length, length, kind: :waste, cut: Cut { at: cut_at, kerf } }
+}
+
+// Returns waste that reaches the end of its board.
+fn end_waste(start: Int, length: Int) -> Piece { Piece { start, length, kind: :waste, cut: none } }
+
 test "a small knot is hidden in a support, and the rail comes after it" {
   var chooser = Chooser.new(saw, [rail, support])
   pieces = chooser.feed(200) + chooser.feed(20, small_knot) + chooser.feed(2600) + chooser.finish()
@@ -225,4 +237,33 @@ test "the largest and smallest numbers can be used together" {
   pieces.append(chooser.finish())
   expect chooser.remaining(0) == Int.max_value() - 40 and chooser.remaining(1) == 0
   expect pieces.last() == Piece { start: 19_999_999_964, length: 36, kind: :waste, cut: none }
+}
+
+test "a rail needs room for the trim at both ends, on every board" {
+  var chooser = Chooser.new(Saw { ..saw, end_trim: 25 }, [rail])
+  for _ in 0..2 {
+    expect chooser.feed(2450).is_empty()
+    expect chooser.finish() == [cut_waste(21, 21), cut_part(0, 25, 2425), end_waste(2429, 21)]
+    expect chooser.feed(2449) + chooser.finish() == [end_waste(0, 2449)]
+  }
+}
+
+test "a board that's shorter than its trim is waste" {
+  var chooser = Chooser.new(Saw { ..saw, end_trim: 25 }, [rail])
+  expect chooser.feed(7) + chooser.finish() == [end_waste(0, 7)]
+  expect chooser.finish().is_empty()
+}
+
+test "an end trim shortens the longest part, which is still cut in time" {
+  trimming = Saw { ..saw, end_trim: 25 }
+  expect trimming.longest_part() == 2961 and Saw { ..saw, end_trim: 3 }.longest_part() == 2982
+  expect Chooser.new(trimming, [Part { ..rail, length: 2962 }]) fails PartTooLong {
+    index: 0,
+    longest: 2961,
+  }
+
+  var chooser = Chooser.new(trimming, [Part { ..rail, length: 2961 }])
+  expect chooser.feed(3010).is_empty()
+  expect chooser.feed(10) == [cut_waste(21, 21), cut_part(0, 25, 2986)]
+  expect chooser.finish() == [end_waste(2990, 30)]
 }

@@ -119,15 +119,17 @@ pub spec fn has_room(history: [Seen], part: Part, start: Int) -> Bool {
   }
 }
 
-// Returns the first place that the part could begin, if the wood still to come is perfect.
-pub fn Scan.earliest_start(self, part: Part) -> Position {
-  claim @front <= result <= @length
+// Returns the first place that the part could begin, at `from` or after it, if the wood still to
+// come is perfect.
+pub fn Scan.earliest_start(self, part: Part, from: Position) -> Position {
+  proved require from >= @front
+  claim from <= result <= max(from, @length)
   claim has_room(@history, part, result)
   claim if @is_for(part) {
-    every sooner in @front..result { not has_room(@history, part, sooner) }
+    every sooner in from..result { not has_room(@history, part, sooner) }
   }
 
-  var start: Position = @front
+  var start: Position = from
   for stretch in @stretches {
     if stretch.start >= start + part.length { break }
     if not part.accepts(stretch.grade, stretch.width) { start = max(start, stretch.end) }
@@ -136,22 +138,22 @@ pub fn Scan.earliest_start(self, part: Part) -> Position {
   start
 }
 
-// Returns every place that the part could begin, if it has to finish by `end`.
-pub fn Scan.starts(self, part: Part, end: Int) -> List<Starts> {
-  proved require -max_length <= end <= @length
+// Returns every place that the part could begin, if it has to lie between `from` and `end`.
+pub fn Scan.starts(self, part: Part, from: Position, end: Int) -> List<Starts> {
+  proved require from >= @front and -max_length <= end <= @length
   claim are_in_order(result)
-  claim every starts in result { @front <= starts.first <= starts.last <= end - part.length }
+  claim every starts in result { from <= starts.first <= starts.last <= end - part.length }
   claim every starts in result {
     every start in starts.first..=starts.last { has_room(@history, part, start) }
   }
 
-  claim every start in @front..=end - part.length {
+  claim every start in from..=end - part.length {
     if @is_for(part) and has_room(@history, part, start) {
       any starts in result { starts.has(start) }
     }
   }
 
-  var found = List<Starts>(), first = @front
+  var found = List<Starts>(), first = from
   for at, stretch in @stretches {
     invariant every passed in @stretches[..at] {
       passed.end <= first or part.accepts(passed.grade, passed.width)
@@ -161,7 +163,7 @@ pub fn Scan.starts(self, part: Part, end: Int) -> List<Starts> {
 
     last = min(stretch.start, end) - part.length
     if first <= last { found.push(Starts { first, last }) }
-    first = stretch.end
+    first = max(first, stretch.end)
   }
 
   if first <= end - part.length { found.push(Starts { first, last: end - part.length }) }

@@ -34,24 +34,30 @@ test "slices merge until the grade changes, or the width matters to a part" {
 
 test "a part starts after whatever would spoil it" {
   scan = scan_of([flawless, knotty, flawless, narrow, flawless])
-  expect scan.earliest_start(support) == 0
-  expect scan.earliest_start(rail) == 25
+  expect scan.earliest_start(support, 0) == 0
+  expect scan.earliest_start(rail, 0) == 25
 }
 
 test "a part may end just where a defect begins" {
-  expect scan_of([flawless, flawless, knotty]).earliest_start(rail) == 0
+  expect scan_of([flawless, flawless, knotty]).earliest_start(rail, 0) == 0
 }
 
 test "wood that's been cut off is forgotten" {
   var scan = scan_of([flawless, knotty, flawless, flawless])
   scan.cut_off(13)
   expect scan.stretches == [Stretch { start: 12, end: 32, grade: :clear, width: 100 }]
-  expect scan.earliest_start(rail) == 13
+  expect scan.earliest_start(rail, 13) == 13
 }
 
 test "a part can begin wherever enough neighboring stretches suit it" {
   scan = scan_of([flawless, flawless, knotty, narrow, flawless, flawless, flawless])
-  expect scan.starts(rail, 54) == [Starts { first: 0, last: 0 }, Starts { first: 25, last: 34 }]
-  expect scan.starts(support, 54) == [Starts { first: 0, last: 49 }]
-  expect scan.starts(rail, 19).is_empty()
+  expect scan.starts(rail, 0, 54) == [Starts { first: 0, last: 0 }, Starts { first: 25, last: 34 }]
+  expect scan.starts(support, 0, 54) == [Starts { first: 0, last: 49 }]
+  expect scan.starts(rail, 0, 19).is_empty()
+}
+
+test "a defect doesn't let a part begin sooner than it was asked to" {
+  scan = scan_of([knotty, flawless, flawless, flawless])
+  expect scan.earliest_start(rail, 5) == 5 and scan.earliest_start(rail, 99) == 99
+  expect scan.starts(rail, 5, 32) == [Starts { first: 5, last: 12 }]
 }

@@ -6,6 +6,9 @@ pub type Length = Int where 1 <= it <= max_length
 
 export const max_length = 1_000_000_000
 
+// A length that's set to 0 to turn its rule off.
+pub type Setting = Int where 0 <= it <= max_length
+
 // What the scanner found in a slice.
 pub data Defects {
   stain: Bool = false,

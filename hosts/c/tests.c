@@ -35,6 +35,17 @@ static void values_out_of_range_are_rejected(void) {
   for (size_t i = 0; i < sizeof bad / sizeof *bad; i++) EXPECT(is_rejected(saw, bad[i]));
 }
 
+static void settings_run_from_0_to_the_longest_length(void) {
+  const int64_t values[] = {INT64_MIN, -1, 0, 1, 1000000000, 1000000001, INT64_MAX};
+  for (size_t i = 0; i < sizeof values / sizeof *values; i++) {
+    bool is_bad = values[i] < 0 || values[i] > 1000000000;
+
+    sawyer_Saw trimming = saw;
+    trimming.end_trim = values[i];
+    EXPECT(is_rejected(trimming, rail) == is_bad);
+  }
+}
+
 static void a_part_that_is_too_long_is_named(void) {
   sawyer_Part order[] = {rail, rail};
   order[1].length = sawyer_Saw_longest_part(&saw) + 1;
@@ -87,6 +98,7 @@ static void a_rejected_order_leaves_a_running_chooser_alone(void) {
 
 int main(void) {
   values_out_of_range_are_rejected();
+  settings_run_from_0_to_the_longest_length();
   a_part_that_is_too_long_is_named();
   a_chooser_outlives_its_order_and_a_bad_slice();
   a_rejected_order_leaves_a_running_chooser_alone();

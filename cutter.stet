@@ -1,7 +1,7 @@
 // Commits cuts, and counts down the order. It's told which part to cut next, and it places that
 // part itself, so the library's safety doesn't depend on the search that chooses it.
 
-import ./scan { Position, Scan, Seen, has_room, max_position }
+import ./scan { Position, Scan, Seen, Start, Stretch, has_room, max_position }
 import ./wood { Length, Part, Quantity, Setting, Slice, grade_of }
 
 pub data Saw {
@@ -15,12 +15,18 @@ pub data Saw {
   end_trim: Setting = 0,
 }
 
-// Returns the length of the longest part that can be planned before the cut in front of it is due.
-export fn Saw.longest_part(self) -> Int { @distance - @longest_slice - @blade_width - @lookahead() }
+// Returns the length of the longest part that can be ordered with a margin of 0.
+export fn Saw.longest_part(self) -> Int { @longest_with(0) }
+
+// Returns the length of the longest part with this margin that can be planned before the cut in
+// front of it is due.
+pub fn Saw.longest_with(self, margin: Setting) -> Int {
+  @distance - @longest_slice - @blade_width - @lookahead(margin)
+}
 
 // Returns how much wood has to be seen beyond a part, to know that it can be cut however the board
 // goes on.
-fn Saw.lookahead(self) -> Length { max(@blade_width, @end_trim) }
+fn Saw.lookahead(self, margin: Setting) -> Length { max(@blade_width, max(@end_trim, margin)) }
 
 // `part` has the part's index in the order.
 pub type Kind = part(Size) | waste
@@ -39,7 +45,7 @@ pub data Cut {
 pub data Piece { start: Int, length: Int, kind: Kind, cut: Cut? }
 
 // A line of the order, and the first place where its next part could begin.
-pub data Line { part: Part, remaining: Quantity, start: Position }
+pub data Line { part: Part, remaining: Quantity, start: Start }
 
 pub type Cutter {
   pub readonly saw: Saw,
@@ -50,9 +56,11 @@ pub type Cutter {
   // Whether the scanner has seen the end of this board.
   pub readonly has_ended: Bool = false,
 }
-  claim every line in @lines { line.part.length <= @saw.longest_part() }
+  claim every line in @lines { line.part.length <= @saw.longest_with(line.part.margin) }
   claim every line in @lines {
-    @saw.usable_start(@scan.front) <= line.start <= max(@scan.length, @saw.end_trim)
+    @saw.usable_start(@scan.front)
+        <= line.start
+        <= max(@scan.length + line.part.margin, @saw.end_trim)
       and has_room(@scan.history, line.part, line.start)
   }
   // No sooner place has room, so no good wood is passed over.
@@ -63,6 +71,8 @@ pub type Cutter {
   }
   // **No defects.**
   claim every piece in @pieces { piece.is_good(@lines, @scan.history) }
+  // No slice that's still to come can be in a committed part's margin.
+  claim @has_ended or every piece in @pieces { piece.margin_ends_by(@lines, @scan.length) }
   // **Square ends.**
   claim every piece in @pieces { piece.spares_ends(@saw.end_trim, @scan.length) }
   // **It adds up.**
@@ -79,12 +89,18 @@ pub type Cutter {
 pub spec fn Piece.kerf(self) -> Int { @cut?.kerf else 0 }
 pub spec fn Piece.next_start(self) -> Int { @start + @length + @kerf() }
 
-// Whether the piece is waste, or else has its part's length and no slice that would spoil it.
+// Whether the piece is waste, or else has its part's length and no slice that would spoil it or its
+// margins.
 pub spec fn Piece.is_good(self, lines: [Line], history: [Seen]) -> Bool {
   :part(index) = @kind else return true
   index < lines.size
     and @length == lines[index].part.length
     and has_room(history, lines[index].part, @start)
+}
+
+spec fn Piece.margin_ends_by(self, lines: [Line], end: Int) -> Bool {
+  :part(index) = @kind else return true
+  index < lines.size and @start + @length + lines[index].part.margin <= end
 }
 
 // Whether the piece is waste, or else uses none of the trim at either end of `scanned` of wood.
@@ -143,7 +159,7 @@ pub spec fn count_of(index: Int, pieces: [Piece]) -> Int {
 }
 
 pub fn Cutter.new(saw: Saw, parts: [Part]) -> Cutter {
-  proved require every part in parts { part.length <= saw.longest_part() }
+  proved require every part in parts { part.length <= saw.longest_with(part.margin) }
 
   lines = parts.map(part => Line { part, remaining: part.quantity, start: saw.end_trim })
   Cutter { saw, lines, scan: Scan.new(parts) }
@@ -153,15 +169,11 @@ pub fn Cutter.add(edit self, slice: Slice) {
   require 0 < slice.length <= max_position - @scan.length, slice.width >= 0, not @has_ended
   proved require slice.length <= @saw.longest_slice and not @is_due()
 
-  slice_start = @scan.length
+  start = @scan.length
   @scan.add(slice)
 
-  grade = grade_of(slice.defects)
-  for edit line in @lines {
-    if slice_start < line.start + line.part.length and not line.part.accepts(grade, slice.width) {
-      line.start = max(line.start, @scan.length)
-    }
-  }
+  added = Stretch { start, end: @scan.length, grade: grade_of(slice.defects), width: slice.width }
+  for edit line in @lines { line.start = added.clear_start(line.part, line.start) }
 }
 
 // Returns whether a part has to be chosen now, because after one more slice it might be too late
@@ -180,16 +192,16 @@ pub fn Cutter.end_scan(edit self) { @has_ended = true }
 // Returns how soon a part may begin, once the wood before `front` is committed.
 fn Saw.usable_start(self, front: Position) -> Position { max(front, @end_trim) }
 
-// Returns how far a part may reach.
-pub fn Cutter.usable_end(self) -> Int {
-  @scan.length - if @has_ended { @saw.end_trim } else { @saw.lookahead() }
+// Returns how far a part with this margin may reach.
+pub fn Cutter.usable_end(self, margin: Setting) -> Int {
+  @scan.length - if @has_ended { @saw.end_trim } else { @saw.lookahead(margin) }
 }
 
 // Returns whether one of this line's parts is still wanted, and has room in the wood that's been
 // seen.
 pub fn Cutter.can_cut(self, index: Size) -> Bool {
   line = @lines.get(index) else return false
-  line.remaining > 0 and line.start + line.part.length <= @usable_end()
+  line.remaining > 0 and line.start + line.part.length <= @usable_end(line.part.margin)
 }
 
 // Commits one part of this line at the first place that it fits, along with any waste before it.
@@ -225,6 +237,8 @@ pub fn Cutter.cut(edit self, index: Size) {
 
 // Finds the line a new start, if its old one has been cut off.
 fn Line.catch_up(edit self, scan: Scan) {
+  proved require scan.is_for(@part)
+
   if @start < scan.front { @start = scan.earliest_start(@part, scan.front) }
 }
 

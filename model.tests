@@ -33,14 +33,17 @@ fn Model.seen(self, start: Int, end: Int) -> [Slice] {
 
 // Returns whether the part could begin at `start`, if the wood that's still to come is perfect.
 fn Model.suits(self, part: Part, start: Int) -> Bool {
+  end = start + part.length
   start >= @saw.end_trim
-    and @seen(start, start + part.length)
-      .all(unit => unit.width >= part.width and allows(part.grade, unit.defects))
+    and @seen(start, end).all(unit => unit.width >= part.width)
+    and @seen(start - part.margin, end + part.margin).all(unit => allows(part.grade, unit.defects))
 }
 
 fn Model.fits(self, part: Part, start: Int) -> Bool {
   beyond = @units.size - start - part.length
-  beyond >= @saw.end_trim and (@has_ended or beyond >= @saw.blade_width) and @suits(part, start)
+  beyond >= @saw.end_trim
+    and (@has_ended or beyond >= max(@saw.blade_width, part.margin))
+    and @suits(part, start)
 }
 
 // The values that have been worked out, by where the wood starts and what's left of the order.
@@ -211,7 +214,14 @@ fn run_random_job(seed: u64, search_limit: Size, has_settings: Bool) -> Int {
   }
 
   var order = List<Part>()
-  for _ in 0..1 + rng.below(4) { order.push(random_part(edit rng, longest_part)) }
+  for _ in 0..1 + rng.below(4) {
+    part = random_part(edit rng, longest_part)
+    longest_margin = saw.distance - longest_slice - blade_width - part.length
+    order.push(Part {
+      ..part,
+      margin: random_setting(edit rng, has_settings, min(longest_margin, 12)),
+    })
+  }
 
   var chooser = Chooser.new(saw, order, search_limit)
   var model = Model { saw, order, left: order.map(part => part.quantity) }

@@ -2,7 +2,7 @@
 
 import ./cutter { Line, Piece, Saw, count_of, counts_down, tiles }
 import ./sawyer { Chooser }
-import ./wood { Part, Slice, spoils }
+import ./wood { Part, Slice, forbids, spoils }
 
 // Cuts an order from any number of boards. However bad the slices are, the workshop never gets more
 // of a part than it ordered, and it's told truly how many are still to come.
@@ -63,6 +63,13 @@ pub fn cut_board(edit chooser: Chooser, board: [Slice]) -> List<Piece> {
     }
   }
 
+  // Nor is a forbidden defect within its margin, whether that was cut off earlier or scanned later.
+  claim if succeeds {
+    every piece in result {
+      every at in 0..board.size { not is_too_near(piece, lines, board, at) }
+    }
+  }
+
   // No part has any of the trim at either end, though most are committed before the end is seen.
   claim if succeeds {
     every piece in result {
@@ -108,6 +115,14 @@ spec fn is_spoiled_by(piece: Piece, lines: [Line], board: [Slice], at: Int) -> B
   start < piece.start + piece.length
     and piece.start < start + board[at].length
     and spoils(board[at], lines[index].part)
+}
+
+spec fn is_too_near(piece: Piece, lines: [Line], board: [Slice], at: Int) -> Bool {
+  :part(index) = piece.kind else return false
+  part = lines[index].part
+  start = board[..at].sum(each => each.length)
+  gap = max(start - (piece.start + piece.length), piece.start - (start + board[at].length))
+  gap < part.margin and forbids(part.grade, board[at].defects)
 }
 
 // Whether the blade overlaps `other`, which is a part, as it makes the cut after `piece`.

@@ -11,7 +11,8 @@ import ./scan { Seen, has_room, max_position }
 import ./search { Placing, best_plan, have_own_lines, uses }
 import ./wood { Part, Quantity, Slice }
 
-// The part at `index` in the order is longer than `longest`, the saw's longest part.
+// The part at `index` in the order is longer than `longest`, the most that the saw allows with that
+// part's margin.
 pub data PartTooLong { index: Size, longest: Int }
 
 pub type BadSlice = no_length | too_long | negative_width | board_too_long
@@ -32,7 +33,7 @@ export const default_search_limit = 200_000
 // far. The board doesn't wait, and a few orders would take seconds to search in full.
 export fn Chooser.new(saw: Saw, order: [Part], search_limit: Size = default_search_limit) -> Chooser
     fails PartTooLong {
-  claim fails == order.any(part => part.length > saw.longest_part())
+  claim fails == order.any(part => part.length > saw.longest_with(part.margin))
   claim if succeeds { result.is_between_boards() and result.cutter.saw == saw }
   claim if succeeds { result.search_limit == search_limit }
   claim if succeeds {
@@ -42,9 +43,9 @@ export fn Chooser.new(saw: Saw, order: [Part], search_limit: Size = default_sear
   }
 
   // Shorter parts would be given such a part's wood before it had all been seen.
-  longest = saw.longest_part()
-  if order.find_where(part => part.length > longest) is some(index) {
-    fail PartTooLong { index, longest }
+  for index, part in order {
+    longest = saw.longest_with(part.margin)
+    if part.length > longest { fail PartTooLong { index, longest } }
   }
 
   Chooser { cutter: Cutter.new(saw, order), search_limit }
@@ -185,7 +186,7 @@ fn plan(cutter: Cutter, search_limit: Size, edit hurried_plans: Int) -> List<Pla
   blade_width = cutter.saw.blade_width
 
   // A board may be shorter than its trim.
-  end = max(cutter.usable_end() + blade_width, 0)
+  end = max(cutter.usable_end(0) + blade_width, 0)
   var demands = List<Demand>()
   for index, line in cutter.lines {
     invariant every demand in demands { demand.line < index and is_true_to(cutter, demand) }
@@ -199,7 +200,7 @@ fn plan(cutter: Cutter, search_limit: Size, edit hurried_plans: Int) -> List<Pla
       span: line.part.length + blade_width,
       value: line.part.value,
       quantity: line.remaining,
-      starts: cutter.scan.starts(line.part, line.start, cutter.usable_end()),
+      starts: cutter.scan.starts(line.part, line.start, cutter.usable_end(line.part.margin)),
     })
   }
 
@@ -216,7 +217,7 @@ spec fn is_true_to(cutter: Cutter, demand: Demand) -> Bool {
     and demand.quantity == line.remaining
     and every start: Int {
       if demand.can_start_at(start) {
-        line.start <= start <= cutter.usable_end() - line.part.length
+        line.start <= start <= cutter.usable_end(line.part.margin) - line.part.length
           and has_room(cutter.scan.history, line.part, start)
       }
     }
@@ -227,7 +228,7 @@ spec fn is_true_to(cutter: Cutter, demand: Demand) -> Bool {
 spec fn can_follow(cutter: Cutter, parts: [Placing]) -> Bool {
   every at, placing in parts {
     cutter.lines.get(placing.line) is some(line)
-      and line.start <= placing.start <= cutter.usable_end() - line.part.length
+      and line.start <= placing.start <= cutter.usable_end(line.part.margin) - line.part.length
       and has_room(cutter.scan.history, line.part, placing.start)
       and placing.end == placing.start + line.part.length + cutter.saw.blade_width
       and (at == 0 or parts[at - 1].end <= placing.start)

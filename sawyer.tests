@@ -8,6 +8,7 @@ const support = Part { length: 400, width: 90, grade: :sound, value: 8, quantity
 
 const small_knot = Defects { small_knot: true }
 const large_knot = Defects { large_knot: true }
+const rot = Defects { rot: true }
 
 // Pushes `length` of the same wood, and returns what's committed meanwhile.
 fn Chooser.feed(
@@ -22,6 +23,12 @@ fn Chooser.feed(
   }
 
   pieces
+}
+
+// Pushes the same wood until the scan reaches `end`. Only the last push may commit anything.
+fn Chooser.feed_to(edit self, end: Int, defects: Defects = Defects {}) -> List<Piece> {
+  expect @feed(end - 10 - @cutter.scan.length, defects).is_empty()
+  @feed(10, defects)
 }
 
 // Returns the order line and the start of each part.
@@ -266,4 +273,33 @@ test "an end trim shortens the longest part, which is still cut in time" {
   expect chooser.feed(3010).is_empty()
   expect chooser.feed(10) == [cut_waste(21, 21), cut_part(0, 25, 2986)]
   expect chooser.finish() == [end_waste(2990, 30)]
+}
+
+test "a rail keeps its margin from a knot, but not from the board's end" {
+  var chooser = Chooser.new(saw, [Part { ..rail, margin: 30 }])
+  expect (chooser.feed(2430) + chooser.feed(20, small_knot)).is_empty()
+  expect chooser.finish() == [cut_part(0, 0, 2400), end_waste(2404, 46)]
+  expect chooser.feed(2429) + chooser.feed(20, small_knot) + chooser.finish()
+    == [end_waste(0, 2449)]
+}
+
+test "a rail keeps its margin from a knot in a support that's already committed" {
+  var chooser = Chooser.new(saw, [Part { ..rail, margin: 30 }, Part { ..support, quantity: 9 }])
+  expect (chooser.feed(380) + chooser.feed(20, small_knot) + chooser.feed(2460)).is_empty()
+  expect chooser.feed_to(3400, rot) == [cut_part(1, 0, 400)]
+  expect chooser.feed_to(3420, rot) == [cut_waste(22, 426), cut_part(0, 430, 2830)]
+  expect chooser.feed_to(3860, rot).is_empty()
+  expect chooser.finish() == [end_waste(2834, 1026)]
+}
+
+test "a refusal names the first line that's too long, and that line's own longest" {
+  order = [
+    Part { ..rail, length: 2961 },
+    Part { ..rail, length: 2957, margin: 30 },
+    Part { ..rail, length: 2999 },
+  ]
+  expect Chooser.new(Saw { ..saw, end_trim: 25 }, order[..each(2, 3)]) fails PartTooLong {
+    index: 1,
+    longest: 2956,
+  }
 }

@@ -36,6 +36,8 @@ pub data Part {
   // What one is worth, in any unit.
   value: Value,
   quantity: Quantity,
+  // No defect that its grade forbids may lie within this much wood before or after it.
+  margin: Setting = 0,
 } where grade is not :reject, "a part can't be made from rejected wood"
 
 pub const max_value = 1_000_000_000
@@ -55,17 +57,27 @@ pub fn Part.accepts(self, grade: Grade, width: Int) -> Bool {
   Int(grade) <= Int(@grade) and width >= @width
 }
 
+// Returns how far the part has to keep from wood of this grade that it doesn't accept. It may touch
+// wood that's only too narrow.
+pub fn Part.margin_from(self, grade: Grade) -> Setting {
+  if Int(grade) > Int(@grade) { @margin } else { 0 }
+}
+
 // Whether the part would be spoiled by including this slice. The claims use it in place of the
 // grading above, so that a slip in one doesn't change the other.
 pub spec fn spoils(slice: Slice, part: Part) -> Bool {
-  found = slice.defects
-  slice.width < part.width
-    or found.split
+  slice.width < part.width or forbids(part.grade, slice.defects)
+}
+
+pub spec fn forbids(grade: Grade, found: Defects) -> Bool {
+  found.split
     or found.rot
-    or (found.large_knot and part.grade is not :rustic)
-    or ((found.small_knot or found.stain) and part.grade is :clear)
+    or (found.large_knot and grade is not :rustic)
+    or ((found.small_knot or found.stain) and grade is :clear)
 }
 
 pub proof fn grading_refuses_just_what_spoils(slice: Slice, part: Part) {
   claim part.accepts(grade_of(slice.defects), slice.width) == not spoils(slice, part)
+  claim part.margin_from(grade_of(slice.defects))
+    == if forbids(part.grade, slice.defects) { part.margin } else { 0 }
 }

@@ -43,6 +43,10 @@ static void settings_run_from_0_to_the_longest_length(void) {
     sawyer_Saw trimming = saw;
     trimming.end_trim = values[i];
     EXPECT(is_rejected(trimming, rail) == is_bad);
+
+    sawyer_Part spaced = rail;
+    spaced.margin = values[i];
+    EXPECT(is_rejected(saw, spaced) == is_bad);
   }
 }
 

@@ -13,6 +13,8 @@ pub data Saw {
   longest_slice: Length,
   // No part uses any of this much wood at either end of a board.
   end_trim: Setting = 0,
+  // Longer waste is chopped into pieces of this length, until the order is filled. With 0, none is.
+  longest_waste: Setting = 0,
 }
 
 // Returns the length of the longest part that can be ordered with a margin of 0.
@@ -85,6 +87,10 @@ pub type Cutter {
   claim every line in @lines {
     line.remaining == 0 or line.first_cut(@scan.front, @saw) >= @scan.length - @saw.distance
   }
+  // Nor has a chop been missed.
+  claim @saw.longest_waste == 0
+    or @scan.front + @saw.longest_waste >= @scan.length - @saw.distance
+    or every line in @lines { line.remaining == 0 }
 
 pub spec fn Piece.kerf(self) -> Int { @cut?.kerf else 0 }
 pub spec fn Piece.next_start(self) -> Int { @start + @length + @kerf() }
@@ -120,10 +126,12 @@ pub spec fn tiles(pieces: [Piece], end: Int) -> Bool {
 // Whether the piece's kerf is just the wood that the blade removes.
 pub spec fn Piece.fits_blade(self, blade_width: Int, is_last: Bool) -> Bool {
   cut = @cut else return is_last
-  0 < cut.kerf <= blade_width and match @kind {
-    :part(_) => cut.at == @start + @length and (cut.kerf == blade_width or is_last)
-    :waste => cut.at + blade_width == @next_start() and (cut.kerf == blade_width or @length == 0)
-  }
+  0 < cut.kerf <= blade_width
+    and if @kind is :waste and @length == 0 {
+      cut.at + blade_width == @next_start()
+    } else {
+      cut.at == @start + @length and (cut.kerf == blade_width or is_last)
+    }
 }
 
 // Whether this is `before` with more pieces, each committed in time and taken off the order.
@@ -176,10 +184,25 @@ pub fn Cutter.add(edit self, slice: Slice) {
   for edit line in @lines { line.start = added.clear_start(line.part, line.start) }
 }
 
+pub fn Cutter.is_filled(self) -> Bool { @lines.all(line => line.remaining == 0) }
+
+// Returns whether something has to be committed before the next slice.
+pub fn Cutter.is_due(self) -> Bool { @is_part_due() or @is_chop_due() }
+
+// One more slice could carry any place before this past the saw.
+fn Cutter.deadline(self) -> Int { @scan.length + @saw.longest_slice - @saw.distance }
+
+fn Cutter.is_chop_due(self) -> Bool { @needs_chop(@deadline()) }
+
+// Returns whether waste from what's committed up to `end` would have to be chopped.
+fn Cutter.needs_chop(self, end: Int) -> Bool {
+  @saw.longest_waste > 0 and @scan.front + @saw.longest_waste < end and not @is_filled()
+}
+
 // Returns whether a part has to be chosen now, because after one more slice it might be too late
 // for the first cut of one that's wanted.
-pub fn Cutter.is_due(self) -> Bool {
-  deadline = @scan.length + @saw.longest_slice - @saw.distance
+fn Cutter.is_part_due(self) -> Bool {
+  deadline = @deadline()
   @lines.any(line => line.remaining > 0 and line.first_cut(@scan.front, @saw) < deadline)
 }
 
@@ -204,10 +227,58 @@ pub fn Cutter.can_cut(self, index: Size) -> Bool {
   line.remaining > 0 and line.start + line.part.length <= @usable_end(line.part.margin)
 }
 
+// Commits what's due, up to and including the best plan's first part. `planned` is that part's
+// line, or none if nothing fits. A chop in front of that part leaves the plan the best, so one plan
+// serves for them all.
+pub fn Cutter.commit_due(edit self, planned: Size?) {
+  proved require @is_due()
+  proved require if planned is some(index) {
+    @can_cut(index)
+  } else {
+    every index in 0..@lines.size { not @can_cut(index) }
+  }
+
+  claim @has_only_added_to(old self) and @scan.front > old @scan.front
+
+  while @is_chop_due() and not @is_part_due() {
+    decreases @scan.length - @scan.front
+
+    if planned is some(index) and not @needs_chop_before(index) { break }
+    @chop()
+  }
+
+  if planned is some(index) and @is_due() { @cut(index) }
+}
+
+fn Cutter.needs_chop_before(self, index: Size) -> Bool {
+  proved require index < @lines.size
+
+  @needs_chop(@lines[index].start - @saw.blade_width)
+}
+
 // Commits one part of this line at the first place that it fits, along with any waste before it.
 pub fn Cutter.cut(edit self, index: Size) {
   require @can_cut(index)
   proved require @can_cut(index)
+  claim @has_only_added_to(old self)
+  claim old @scan.front
+    < @scan.front
+    <= old @lines[index].start + @lines[index].part.length + @saw.blade_width
+  claim every other, line in @lines {
+    line.remaining == (old @lines)[other].remaining - if other == index { 1 } else { 0 }
+  }
+
+  while @needs_chop_before(index) {
+    decreases @scan.length - @scan.front
+
+    @chop()
+  }
+
+  @cut_without_chops(index)
+}
+
+fn Cutter.cut_without_chops(edit self, index: Size) {
+  proved require @can_cut(index) and not @needs_chop_before(index)
   claim @has_only_added_to(old self)
   claim old @scan.front
     < @scan.front
@@ -235,6 +306,22 @@ pub fn Cutter.cut(edit self, index: Size) {
   for edit line in @lines { line.catch_up(@scan) }
 }
 
+// Commits one piece of the longest waste.
+fn Cutter.chop(edit self) {
+  proved require @needs_chop(
+    if @has_ended { @scan.length } else { @scan.length - @saw.blade_width }
+  )
+  claim @has_only_added_to(old self)
+
+  start = @scan.front
+  at = start + @saw.longest_waste
+  kerf = min(@saw.blade_width, @scan.length - at)
+  @pieces.push(Piece { start, length: @saw.longest_waste, kind: :waste, cut: Cut { at, kerf } })
+
+  @scan.cut_off(at + kerf)
+  for edit line in @lines { line.catch_up(@scan) }
+}
+
 // Finds the line a new start, if its old one has been cut off.
 fn Line.catch_up(edit self, scan: Scan) {
   proved require scan.is_for(@part)
@@ -247,6 +334,12 @@ pub fn Cutter.waste_rest(edit self) {
   require @has_ended
   claim @has_only_added_to(old self)
   claim @scan.front == @scan.length
+
+  while @needs_chop(@scan.length) {
+    decreases @scan.length - @scan.front
+
+    @chop()
+  }
 
   front = @scan.front
   if front == @scan.length { return }

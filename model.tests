@@ -99,7 +99,7 @@ fn Model.value_per_unit(self, index: Int) -> F64 {
 
 // Returns whether one more slice could take the first cut of a wanted part past the saw. The wood
 // that's still to come might be perfect.
-fn Model.is_due(self) -> Bool {
+fn Model.is_part_due(self) -> Bool {
   for index, part in @order {
     if @left[index] == 0 { continue }
 
@@ -112,6 +112,13 @@ fn Model.is_due(self) -> Bool {
   false
 }
 
+fn Model.is_chopping(self) -> Bool { @saw.longest_waste > 0 and @left.any(left => left > 0) }
+
+fn Model.is_due(self) -> Bool {
+  behind_scanner = @units.size - (@front + @saw.longest_waste)
+  @is_part_due() or (@is_chopping() and behind_scanner + @saw.longest_slice > @saw.distance)
+}
+
 // Checks the pieces that one call committed.
 fn Model.commit(edit self, pieces: [Piece], has_ended: Bool, hurried_plans: Int) {
   @has_ended = has_ended
@@ -120,20 +127,33 @@ fn Model.commit(edit self, pieces: [Piece], has_ended: Bool, hurried_plans: Int)
 
   var known: Known = Map()
   var possible = if pieces.is_empty() { 0 } else { @most_value(@front, @left, edit known) }
+  var begins_plan = true
   for at, piece in pieces {
-    // A push plans again after each part, and a board's end has one plan for all that's left.
-    begins_plan = at == 0 or (not has_ended and pieces[at - 1].kind is :part(_))
-    if begins_plan and not is_hurried { expect next_part(pieces[at..]) == @first_part(edit known) }
+    is_before_part = pieces.get(at + 1) is some(next) and next.kind is :part(_)
+    is_chop = piece.kind is :waste and piece.cut is not none and not is_before_part
+    may_chop_alone = begins_plan and not has_ended and not @is_part_due()
+    is_lone_chop = is_chop and may_chop_alone
+    if begins_plan and not is_hurried {
+      first = @first_part(edit known)
+      is_near =
+        first is some((_, start)) and start - @saw.blade_width - @front <= @saw.longest_waste
+      expect is_lone_chop == (may_chop_alone and not is_near)
+      expect is_lone_chop or next_part(pieces[at..]) == first
+    }
 
     if begins_plan and not has_ended { expect @is_due() }
 
-    // Waste is never chopped up, and even a hurried plan leaves no room for a part at the end.
-    if piece.kind is :waste {
-      if pieces.get(at + 1) is some(next) {
-        expect next.kind is :part(_)
-      } else {
-        expect has_ended and @most_value(@front, @left, edit known) == 0
-      }
+    // A push plans again after each part or lone chop, and a board's end has one plan for all
+    // that's left.
+    begins_plan = is_lone_chop or (not has_ended and piece.kind is :part(_))
+
+    // Waste is chopped just where it has to be.
+    if is_chop { expect @is_chopping() and piece.length == @saw.longest_waste }
+    if piece.kind is :waste and @is_chopping() { expect piece.length <= @saw.longest_waste }
+
+    // Even a hurried plan leaves no room for a part at the end.
+    if not is_lone_chop and next_part(pieces[at..]) is none {
+      expect has_ended and @most_value(@front, @left, edit known) == 0
     }
 
     expect piece.start == @front
@@ -141,7 +161,10 @@ fn Model.commit(edit self, pieces: [Piece], has_ended: Bool, hurried_plans: Int)
     if piece.cut is some(cut) {
       expect cut.at >= @units.size - @saw.distance
       expect cut.kerf == min(cut.at + @saw.blade_width, @units.size) - max(cut.at, piece.start)
+      expect cut.kerf > 0 and max(cut.at, piece.start) == @front
       @front += cut.kerf
+    } else {
+      expect has_ended and at == pieces.size - 1
     }
 
     if piece.kind is :part(index) {
@@ -202,7 +225,9 @@ fn random_setting(edit rng: random.Rng, has_settings: Bool, most: Int) -> Int {
 fn run_random_job(seed: u64, search_limit: Size, has_settings: Bool) -> Int {
   var rng = random.new(seed)
   blade_width = 1 + rng.below(3)
-  longest_slice = 1 + rng.below(4)
+
+  // A long one brings several chops.
+  longest_slice = 1 + rng.below(if has_settings { 8 } else { 4 })
   longest_part = 2 + rng.below(14)
   spare = rng.below(3) * rng.below(10)
   end_trim = random_setting(edit rng, has_settings, 7)
@@ -211,6 +236,7 @@ fn run_random_job(seed: u64, search_limit: Size, has_settings: Bool) -> Int {
     longest_slice,
     distance: longest_part + blade_width + max(blade_width, end_trim) + longest_slice + spare,
     end_trim,
+    longest_waste: random_setting(edit rng, has_settings, 12),
   }
 
   var order = List<Part>()

@@ -105,9 +105,8 @@ export fn Chooser.push(edit self, slice: Slice) -> List<Piece> fails BadSlice {
     invariant @cutter.has_only_added_to(scanned_in)
     decreases @cutter.scan.length - @cutter.scan.front
 
-    part = plan(@cutter, @search_limit, edit @hurried_plans).first()
-      else panic("a part that's due has been seen whole")
-    @cutter.cut(part.line)
+    parts = plan(@cutter, @search_limit, edit @hurried_plans)
+    @cutter.commit_due(parts.first()?.line)
   }
 
   copy @cutter.pieces[first_new..]
@@ -171,7 +170,7 @@ export fn Chooser.finish(edit self) -> List<Piece> {
 export fn Chooser.remaining(self, index: Int) -> Quantity? { @cutter.lines.get(index)?.remaining }
 
 // Returns whether every part that was ordered has been committed.
-export fn Chooser.is_filled(self) -> Bool { @cutter.lines.all(line => line.remaining == 0) }
+export fn Chooser.is_filled(self) -> Bool { @cutter.is_filled() }
 
 // Returns how many plans have reached the search limit. They keep every rule, but may not have been
 // the most valuable.

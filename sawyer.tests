@@ -303,3 +303,78 @@ test "a refusal names the first line that's too long, and that line's own longes
     longest: 2956,
   }
 }
+
+test "waste is chopped only if it's too long, and a chop may overhang the end" {
+  var chooser = Chooser.new(Saw { ..saw, longest_waste: 300 }, [rail])
+  expect chooser.feed(300, rot) + chooser.finish() == [end_waste(0, 300)]
+  expect chooser.feed(302, rot) + chooser.finish() == [cut_waste(300, 300, kerf: 2)]
+  expect chooser.feed(700, rot) + chooser.finish()
+    == [cut_waste(300, 300), cut_waste(300, 604), end_waste(608, 92)]
+}
+
+test "the cut after a chop may be a shaving" {
+  var chooser = Chooser.new(Saw { ..saw, longest_waste: 300 }, [rail])
+  expect chooser.feed(304, rot) + chooser.feed(2404) + chooser.finish()
+    == [cut_waste(300, 300), cut_part(0, 304, 2704)]
+
+  shaving = Piece { start: 304, length: 0, kind: :waste, cut: Cut { at: 301, kerf: 1 } }
+  expect chooser.feed(305, rot) + chooser.feed(2404) + chooser.finish()
+    == [cut_waste(300, 300), shaving, cut_part(0, 305, 2705)]
+}
+
+test "each chop is committed when it falls due" {
+  var chooser = Chooser.new(Saw { ..saw, longest_waste: 300 }, [rail])
+  expect chooser.feed(700, rot).is_empty()
+  expect chooser.feed_to(3300) == [cut_waste(300, 300)]
+  expect chooser.feed_to(3600) == [cut_waste(300, 604)]
+  expect chooser.feed_to(3690) == [cut_waste(88, 696), cut_part(0, 700, 3100)]
+  expect chooser.feed_to(3800).is_empty()
+  expect chooser.finish() == [cut_waste(300, 3404), cut_waste(300, 3708), end_waste(3712, 88)]
+}
+
+test "a chop that's due commits the part in its way, and chopping stops when the order is filled" {
+  var chooser = Chooser.new(Saw { ..saw, longest_waste: 300 }, [Part { ..rail, quantity: 1 }])
+  expect chooser.feed_to(3300) == [cut_part(0, 0, 2400)]
+  expect chooser.feed_to(4000).is_empty()
+  expect chooser.finish() == [end_waste(2404, 1596)]
+  expect chooser.feed(4000) + chooser.finish() == [end_waste(0, 4000)]
+}
+
+test "a chop goes through a support's place when the best plan has no use for it" {
+  var chooser =
+    Chooser.new(Saw { ..saw, longest_waste: 200 }, [rail, Part { ..support, quantity: 9 }])
+  expect (chooser.feed(280) + chooser.feed(20, small_knot) + chooser.feed(2400)).is_empty()
+  expect chooser.feed_to(3200, rot) == [cut_waste(200, 200)]
+  expect chooser.feed_to(3290, rot) == [cut_waste(92, 296), cut_part(0, 300, 2700)]
+  expect chooser.feed_to(3300, rot).is_empty()
+  expect chooser.finish() == [cut_waste(200, 2904), cut_waste(200, 3108), end_waste(3112, 188)]
+}
+
+test "the largest settings can be used" {
+  huge_saw = Saw {
+    blade_width: 4,
+    distance: max_length,
+    longest_slice: max_length / 2,
+    end_trim: 499_997_596,
+    longest_waste: max_length,
+  }
+
+  expect Chooser.new(huge_saw, [Part { ..rail, margin: max_length }]) fails PartTooLong {
+    index: 0,
+    longest: -500_000_004,
+  }
+
+  var chooser = Chooser.new(huge_saw, [Part { ..rail, margin: 499_997_596 }])
+  var pieces = List<Piece>()
+  for defects in [rot, rot, Defects {}, Defects {}] {
+    pieces.append(chooser.push(Slice { length: max_length / 2, width: 150, defects }))
+  }
+
+  expect pieces + chooser.finish() == [
+    cut_waste(max_length, max_length),
+    cut_waste(499_997_588, 1_499_997_592),
+    cut_part(0, 1_499_997_596, 1_499_999_996),
+    cut_part(0, 1_500_000_000, 1_500_002_400),
+    end_waste(1_500_002_404, 499_997_596),
+  ]
+}

@@ -44,6 +44,10 @@ static void settings_run_from_0_to_the_longest_length(void) {
     trimming.end_trim = values[i];
     EXPECT(is_rejected(trimming, rail) == is_bad);
 
+    sawyer_Saw chopping = saw;
+    chopping.longest_waste = values[i];
+    EXPECT(is_rejected(chopping, rail) == is_bad);
+
     sawyer_Part spaced = rail;
     spaced.margin = values[i];
     EXPECT(is_rejected(saw, spaced) == is_bad);

@@ -181,7 +181,10 @@ pub fn Cutter.add(edit self, slice: Slice) {
   @scan.add(slice)
 
   added = Stretch { start, end: @scan.length, grade: grade_of(slice.defects), width: slice.width }
-  for edit line in @lines { line.start = added.clear_start(line.part, line.start) }
+  for edit line in @lines {
+    if line.part.accepts(added.grade, added.width) { continue }
+    line.start = added.clear_start(line.part, line.start)
+  }
 }
 
 pub fn Cutter.is_filled(self) -> Bool { @lines.all(line => line.remaining == 0) }
@@ -203,6 +206,10 @@ fn Cutter.needs_chop(self, end: Int) -> Bool {
 // for the first cut of one that's wanted.
 fn Cutter.is_part_due(self) -> Bool {
   deadline = @deadline()
+
+  // No first cut can be this soon, so most pushes needn't look at the lines.
+  if deadline <= @scan.front - @saw.blade_width { return false }
+
   @lines.any(line => line.remaining > 0 and line.first_cut(@scan.front, @saw) < deadline)
 }
 

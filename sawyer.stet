@@ -95,8 +95,12 @@ export fn Chooser.push(edit self, slice: Slice) -> List<Piece> fails BadSlice {
   if slice.width < 0 { fail :negative_width }
   if slice.length > max_position - @cutter.scan.length { fail :board_too_long }
 
-  first_new = @cutter.pieces.size
   @cutter.add(slice)
+
+  // Nearly every push ends here, which saves copying an empty list.
+  if not @cutter.is_due() { return [] }
+
+  first_new = @cutter.pieces.size
   spec scanned_in = @cutter
 
   // Only a plan's first part is committed, since more of the board may show a better use for the

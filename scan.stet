@@ -153,16 +153,15 @@ pub fn Scan.earliest_start(self, part: Part, from: Start) -> Start {
   var start: Start = from
   for stretch in @stretches {
     if stretch.start >= start + part.length + part.margin { break }
-    start = stretch.clear_start(part, start)
+    if not part.accepts(stretch.grade, stretch.width) { start = stretch.clear_start(part, start) }
   }
 
   start
 }
 
-// Returns the first place, at `from` or after it, where this stretch isn't in the part's way.
+// Returns the first place, at `from` or after it, where the part and any margin keep clear of this
+// stretch.
 pub fn Stretch.clear_start(self, part: Part, from: Start) -> Start {
-  if part.accepts(@grade, @width) { return from }
-
   margin = part.margin_from(@grade)
   if @start < from + part.length + margin { max(from, @end + margin) } else { from }
 }

@@ -83,6 +83,14 @@ pub type Cutter {
   claim every piece in @pieces {
     piece.fits_blade(@saw.blade_width, @has_ended and piece.next_start() == @scan.length)
   }
+  // **Short waste.** Only a board's last piece can be too long, and only once the order is filled.
+  claim every piece in @pieces {
+    if piece.is_long_waste(@saw) {
+      @has_ended
+        and piece.next_start() == @scan.length
+        and every line in @lines { line.remaining == 0 }
+    }
+  }
   // **In time.** No part that's wanted has missed its first cut.
   claim every line in @lines {
     line.remaining == 0 or line.first_cut(@scan.front, @saw) >= @scan.length - @saw.distance
@@ -112,6 +120,10 @@ spec fn Piece.margin_ends_by(self, lines: [Line], end: Int) -> Bool {
 // Whether the piece is waste, or else uses none of the trim at either end of `scanned` of wood.
 pub spec fn Piece.spares_ends(self, end_trim: Int, scanned: Int) -> Bool {
   @kind is :waste or (@start >= end_trim and @start + @length <= scanned - end_trim)
+}
+
+pub spec fn Piece.is_long_waste(self, saw: Saw) -> Bool {
+  @kind is :waste and saw.longest_waste != 0 and @length > saw.longest_waste
 }
 
 // Whether the pieces and their kerfs cover the board up to `end`, with no gap or overlap.
@@ -248,6 +260,9 @@ pub fn Cutter.commit_due(edit self, planned: Size?) {
   claim @has_only_added_to(old self) and @scan.front > old @scan.front
 
   while @is_chop_due() and not @is_part_due() {
+    invariant @has_only_added_to(old self) and counts_down(old @lines, [], @lines)
+    invariant @scan.front > old @scan.front or (@scan.front == old @scan.front and @is_due())
+    invariant if planned is some(index) { @can_cut(index) }
     decreases @scan.length - @scan.front
 
     if planned is some(index) and not @needs_chop_before(index) { break }
@@ -276,6 +291,8 @@ pub fn Cutter.cut(edit self, index: Size) {
   }
 
   while @needs_chop_before(index) {
+    invariant @has_only_added_to(old self) and counts_down(old @lines, [], @lines)
+    invariant @scan.front >= old @scan.front and @lines[index].start == old @lines[index].start
     decreases @scan.length - @scan.front
 
     @chop()
@@ -318,7 +335,11 @@ fn Cutter.chop(edit self) {
   proved require @needs_chop(
     if @has_ended { @scan.length } else { @scan.length - @saw.blade_width }
   )
-  claim @has_only_added_to(old self)
+  claim @has_only_added_to(old self) and counts_down(old @lines, [], @lines)
+  claim @scan.front == min(old @scan.front + @saw.longest_waste + @saw.blade_width, @scan.length)
+  claim every index, line in old @lines {
+    line.start < @scan.front or @lines[index].start == line.start
+  }
 
   start = @scan.front
   at = start + @saw.longest_waste
@@ -343,6 +364,7 @@ pub fn Cutter.waste_rest(edit self) {
   claim @scan.front == @scan.length
 
   while @needs_chop(@scan.length) {
+    invariant @has_only_added_to(old self)
     decreases @scan.length - @scan.front
 
     @chop()

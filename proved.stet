@@ -77,6 +77,14 @@ pub fn cut_board(edit chooser: Chooser, board: [Slice]) -> List<Piece> {
     }
   }
 
+  // Waste that has to be lifted off by hand never comes before a part, or while one is still
+  // wanted.
+  claim if succeeds {
+    every at, piece in result {
+      if piece.is_long_waste(saw) { at == result.size - 1 and chooser.is_filled() }
+    }
+  }
+
   var pieces = List<Piece>()
   for at, slice in board {
     invariant chooser.cutter.scan.history.size == at

@@ -34,6 +34,13 @@ export const default_search_limit = 200_000
 export fn Chooser.new(saw: Saw, order: [Part], search_limit: Size = default_search_limit) -> Chooser
     fails PartTooLong {
   claim fails == order.any(part => part.length > saw.longest_with(part.margin))
+  claim if fails PartTooLong { index, longest } {
+    index < order.size
+      and order[..index].all(part => part.length <= saw.longest_with(part.margin))
+      and order[index].length > longest
+      and longest == saw.longest_with(order[index].margin)
+  }
+
   claim if succeeds { result.is_between_boards() and result.cutter.saw == saw }
   claim if succeeds { result.search_limit == search_limit }
   claim if succeeds {
@@ -78,6 +85,11 @@ export fn Chooser.push(edit self, slice: Slice) -> List<Piece> fails BadSlice {
 
   // **Never moves.**
   claim if succeeds { @cutter.pieces == before.pieces + result }
+
+  // **Short waste.**
+  claim if succeeds {
+    every piece in result { not piece.is_long_waste(before.saw) }
+  }
 
   // **In time.**
   claim if succeeds {
@@ -133,6 +145,11 @@ export fn Chooser.finish(edit self) -> List<Piece> {
   claim tiles(board, before.scan.length)
   claim every piece in board {
     piece.fits_blade(before.saw.blade_width, piece.next_start() == before.scan.length)
+  }
+
+  // **Short waste.**
+  claim every piece in board {
+    if piece.is_long_waste(before.saw) { piece.next_start() == before.scan.length and @is_filled() }
   }
 
   // **In time.**

@@ -142,6 +142,16 @@ spec fn Seen.rules_out(self, part: Part, start: Int) -> Bool {
       and forbids(part.grade, @slice.defects))
 }
 
+// The stretches that are kept are enough to judge any start that hasn't been cut off.
+proof fn fitting_leaves_room(scan: Scan, part: Part) {
+  require scan.is_for(part)
+  claim every start: Int {
+    if start >= scan.front and fits(scan.stretches, part, start) {
+      has_room(scan.history, part, start)
+    }
+  }
+}
+
 // Returns the first place that the part could begin, at `from` or after it, if the wood still to
 // come is perfect.
 pub fn Scan.earliest_start(self, part: Part, from: Start) -> Start {
@@ -151,11 +161,15 @@ pub fn Scan.earliest_start(self, part: Part, from: Start) -> Start {
   claim every sooner in from..result { not has_room(@history, part, sooner) }
 
   var start: Start = from
-  for stretch in @stretches {
+  for at, stretch in @stretches {
+    invariant fits(@stretches[..at], part, start)
+
     if stretch.start >= start + part.length + part.margin { break }
     if not part.accepts(stretch.grade, stretch.width) { start = stretch.clear_start(part, start) }
   }
 
+  proof fitting_leaves_room(self, part)
+  prove fits(@stretches, part, start)
   start
 }
 
@@ -188,6 +202,23 @@ pub fn Scan.starts(self, part: Part, from: Start, end: Int) -> List<Starts> {
         or part.accepts(passed.grade, passed.width)
     }
 
+    invariant first >= from and are_in_order(found)
+    invariant every starts in found {
+      from <= starts.first and starts.last < first and starts.last <= end - part.length
+    }
+
+    invariant every starts in found {
+      every coming in @stretches[at..] { starts.last + part.length <= coming.start }
+    }
+
+    invariant every start: Int {
+      if is_among(start, found) { fits(@stretches[..at], part, start) }
+    }
+
+    invariant every start in from..first {
+      if start <= end - part.length and fits(@stretches, part, start) { is_among(start, found) }
+    }
+
     if part.accepts(stretch.grade, stretch.width) { continue }
 
     margin = part.margin_from(stretch.grade)
@@ -204,11 +235,30 @@ pub fn Scan.starts(self, part: Part, from: Start, end: Int) -> List<Starts> {
 
   if first <= end - part.length { found.push(Starts { first, last: end - part.length }) }
 
+  proof fitting_leaves_room(self, part)
+  prove every start: Int {
+    if is_among(start, found) { fits(@stretches, part, start) }
+  }
+
   found
+}
+
+spec fn is_among(start: Int, found: [Starts]) -> Bool {
+  any starts in found { starts.has(start) }
 }
 
 // Removes every position that's after `last`.
 fn drop_after(edit found: List<Starts>, last: Int) {
+  proved require are_in_order(found)
+  claim are_in_order(found) and found.size <= old found.size
+  claim every at, starts in found {
+    starts.first == (old found)[at].first and starts.last == min((old found)[at].last, last)
+  }
+
+  claim every start: Int {
+    is_among(start, found) == (start <= last and is_among(start, old found))
+  }
+
   found.truncate(found.partition_point(starts => starts.first <= last))
   if found.pop() is some(starts) {
     found.push(Starts { ..starts, last: min(starts.last, last) })

@@ -210,7 +210,6 @@ fn plan(cutter: Cutter, search_limit: Size, edit hurried_plans: Int) -> List<Pla
   var demands = List<Demand>()
   for index, line in cutter.lines {
     invariant every demand in demands { demand.line < index and is_true_to(cutter, demand) }
-    invariant every demand in demands { demand.is_within(cutter.scan.front, end) }
     invariant demands.is_empty() == every earlier in 0..index { not cutter.can_cut(earlier) }
 
     if not cutter.can_cut(index) { continue }

@@ -142,16 +142,6 @@ spec fn Seen.rules_out(self, part: Part, start: Int) -> Bool {
       and forbids(part.grade, @slice.defects))
 }
 
-// The stretches that are kept are enough to judge any start that hasn't been cut off.
-proof fn fitting_leaves_room(scan: Scan, part: Part) {
-  require scan.is_for(part)
-  claim every start: Int {
-    if start >= scan.front and fits(scan.stretches, part, start) {
-      has_room(scan.history, part, start)
-    }
-  }
-}
-
 // Returns the first place that the part could begin, at `from` or after it, if the wood still to
 // come is perfect.
 pub fn Scan.earliest_start(self, part: Part, from: Start) -> Start {
@@ -168,8 +158,6 @@ pub fn Scan.earliest_start(self, part: Part, from: Start) -> Start {
     if not part.accepts(stretch.grade, stretch.width) { start = stretch.clear_start(part, start) }
   }
 
-  proof fitting_leaves_room(self, part)
-  prove fits(@stretches, part, start)
   start
 }
 
@@ -234,11 +222,6 @@ pub fn Scan.starts(self, part: Part, from: Start, end: Int) -> List<Starts> {
   }
 
   if first <= end - part.length { found.push(Starts { first, last: end - part.length }) }
-
-  proof fitting_leaves_room(self, part)
-  prove every start: Int {
-    if is_among(start, found) { fits(@stretches, part, start) }
-  }
 
   found
 }

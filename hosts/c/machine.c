@@ -8,13 +8,14 @@
 
 #define COUNT(array) (sizeof(array) / sizeof *(array))
 
-static const sawyer_Saw saw = {.blade_width = 4, .distance = 3000, .longest_slice = 10};
+// The end trim, the longest waste and a part's margin are each off if they're 0 or left out.
+static const sawyer_Saw saw = {.blade_width = 4, .distance = 3000, .longest_slice = 10, .end_trim = 25, .longest_waste = 300};
 
 static const char *const names[] = {"seat rail", "back slat", "support"};
 static const sawyer_Part order[] = {
-  {.length = 2400, .width = 140, .grade = sawyer_Grade_clear, .value = 100, .quantity = 2},
-  {.length = 900, .width = 90, .grade = sawyer_Grade_clear, .value = 25, .quantity = 2},
-  {.length = 400, .width = 90, .grade = sawyer_Grade_sound, .value = 8, .quantity = 4},
+  {.length = 2400, .width = 140, .grade = sawyer_Grade_clear, .value = 100, .quantity = 2, .margin = 30},
+  {.length = 900, .width = 90, .grade = sawyer_Grade_clear, .value = 25, .quantity = 2, .margin = 30},
+  {.length = 400, .width = 90, .grade = sawyer_Grade_sound, .value = 8, .quantity = 4, .margin = 10},
 };
 
 typedef struct {
@@ -29,7 +30,7 @@ typedef struct {
 
 static const Board boards[] = {
   {4800, 150, {{0, 60, {.split = true}}, {300, 320, {.small_knot = true}}, {3900, 3960, {.large_knot = true}}}},
-  {4200, 145, {{1150, 1170, {.small_knot = true}}}},
+  {5000, 145, {{1150, 1170, {.small_knot = true}}, {1400, 2100, {.rot = true}}}},
 };
 
 static sawyer_Slice scan(const Board *board, int64_t at) {

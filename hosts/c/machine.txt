@@ -1,17 +1,21 @@
 Board 1
-  scanned 3050:   56 of waste, cut at 56
-  scanned 3050:  400 of support, cut at 460
-  scanned 3860: 2400 of seat rail, cut at 2864
-  scanned 4800:  900 of back slat, cut at 3768
-  scanned 4800:  184 of waste, cut at 3956
-  scanned 4800:  400 of support, cut at 4360
-  scanned 4800:  400 of support, cut at 4764
-  scanned 4800:   32 of waste
+  scanned 3060:   66 of waste, cut at 66
+  scanned 3060:  400 of support, cut at 470
+  scanned 3770: 2400 of seat rail, cut at 2874
+  scanned 4800:  900 of back slat, cut at 3778
+  scanned 4800:  184 of waste, cut at 3966
+  scanned 4800:  400 of support, cut at 4370
+  scanned 4800:  400 of support, cut at 4774
+  scanned 4800:   22 of waste
 Board 2
-  scanned 3400:  900 of back slat, cut at 900
-  scanned 4160:  400 of support, cut at 1304
-  scanned 4200: 2400 of seat rail, cut at 3708
-  scanned 4200:  488 of waste
+  scanned 3020:   21 of waste, cut at 21
+  scanned 3020:  900 of back slat, cut at 925
+  scanned 4220:  400 of support, cut at 1329
+  scanned 4630:  300 of waste, cut at 1633
+  scanned 4930:  300 of waste, cut at 1937
+  scanned 5000:  185 of waste, cut at 2126
+  scanned 5000: 2400 of seat rail, cut at 4530
+  scanned 5000:  466 of waste
 seat rail: 0 still to cut
 back slat: 0 still to cut
 support: 0 still to cut

@@ -22,16 +22,19 @@ typedef struct {
   int mm_between_defects;
   bool is_priced_by_length;  // Many plans are then nearly equal, which makes the search hard.
   int hurried_plans;  // This doesn't depend on the machine. README.md's table has it too.
+  struct { int end_trim, margin, longest_waste; } settings_mm;
 } Load;
 
 static const Load loads[] = {
-  {"6 lines", 6, 200, 1, 3500, 700, false, 0},
-  {"30 lines", 30, 40, 1, 3500, 700, false, 0},
-  {"30 lines, whole boards", 30, 40, 1, 7000, 700, false, 0},
-  {"30 lines, 1 to 3 of each", 30, 3, 10, 7000, 700, false, 1},
-  {"the same, flawless", 30, 3, 10, 7000, 1000000, false, 0},
-  {"100 lines, 1 to 3 of each", 100, 3, 10, 7000, 700, false, 7},
-  {"the same, by length, in um", 100, 3, 1000, 7000, 3000, true, 67},
+  {"6 lines", 6, 200, 1, 3500, 700, false, 0, {0}},
+  {"30 lines", 30, 40, 1, 3500, 700, false, 0, {0}},
+  {"30 lines, whole boards", 30, 40, 1, 7000, 700, false, 0, {0}},
+  {"30 lines, 1 to 3 of each", 30, 3, 10, 7000, 700, false, 1, {0}},
+  {"the same, flawless", 30, 3, 10, 7000, 1000000, false, 0, {0}},
+  {"100 lines, 1 to 3 of each", 100, 3, 10, 7000, 700, false, 7, {0}},
+  {"the same, by length, in um", 100, 3, 1000, 7000, 3000, true, 67, {0}},
+  {"30 lines, with settings", 30, 40, 1, 3500, 700, false, 0, {25, 30, 300}},
+  {"the same, chopped to 10 mm", 30, 40, 1, 3500, 700, false, 0, {25, 30, 10}},
 };
 
 typedef struct {
@@ -40,7 +43,7 @@ typedef struct {
   sawyer_Part order[MAX_LINES];
   int64_t left[MAX_LINES];
   sawyer_Slice slices[MAX_BOARD_MM];  // Each is a millimeter long.
-  int64_t scanned, front;
+  int64_t length, scanned, front;
   double total_ms, slowest_ms;
 } Job;
 
@@ -65,6 +68,7 @@ static void make_order(Job *job) {
     part->grade = (sawyer_Grade)below(3);
     part->value = job->load->is_priced_by_length ? part->length : part->length / mm * (8 - 2 * part->grade + below(4));
     part->quantity = job->left[i] = 1 + below(job->load->most_of_each);
+    part->margin = job->load->settings_mm.margin * mm * (i % 3) / 2;
   }
 }
 
@@ -91,13 +95,22 @@ static void check_part(Job *job, const sawyer_Piece *piece) {
   const sawyer_Part *part = &job->order[piece->kind.part];
   EXPECT(piece->length == part->length && --job->left[piece->kind.part] >= 0);
 
-  int64_t mm = job->load->units_per_mm;
-  for (int64_t i = piece->start / mm; i * mm < piece->start + piece->length; i++) {
+  int64_t mm = job->load->units_per_mm, end = piece->start + piece->length;
+  EXPECT(piece->start >= job->saw.end_trim && end <= job->length - job->saw.end_trim);
+  for (int64_t i = piece->start / mm; i * mm < end; i++) EXPECT(job->slices[i].width >= part->width);
+
+  int64_t margin_start = piece->start > part->margin ? piece->start - part->margin : 0;
+  for (int64_t i = margin_start / mm; i * mm < end + part->margin && i * mm < job->length; i++) {
     sawyer_Defects found = job->slices[i].defects;
-    EXPECT(job->slices[i].width >= part->width && !found.split && !found.rot);
+    EXPECT(!found.split && !found.rot);
     EXPECT(!found.large_knot || part->grade == sawyer_Grade_rustic);
     EXPECT(!(found.small_knot || found.stain) || part->grade != sawyer_Grade_clear);
   }
+}
+
+static void check_waste(const Job *job, const sawyer_Piece *piece) {
+  if (job->saw.longest_waste == 0 || piece->length <= job->saw.longest_waste) return;
+  for (int i = 0; i < job->load->lines; i++) EXPECT(job->left[i] == 0);
 }
 
 static void check_pieces(Job *job, sawyer_PieceList *pieces) {
@@ -108,6 +121,7 @@ static void check_pieces(Job *job, sawyer_PieceList *pieces) {
     EXPECT(job->front <= job->scanned);
     EXPECT(!piece->cut.is_some || piece->cut.value.at >= job->scanned - job->saw.distance);
     if (piece->kind.kind == sawyer_Kind_part) check_part(job, piece);
+    else check_waste(job, piece);
   }
   sawyer_drop_PieceList(pieces);
 }
@@ -122,6 +136,7 @@ static void add_time(Job *job, double start) {
 }
 
 static void run_board(Job *job, sawyer_Chooser *chooser, int count) {
+  job->length = (int64_t)count * job->load->units_per_mm;
   job->scanned = job->front = 0;
   double start = now_ms();
   for (int i = 0; i < count; i++) {
@@ -148,6 +163,8 @@ static void run_load(const Load *load) {
   static Job job;
   int64_t mm = load->units_per_mm;
   job = (Job){.load = load, .saw = {.blade_width = 4 * mm, .distance = load->distance_mm * mm, .longest_slice = mm}};
+  job.saw.end_trim = load->settings_mm.end_trim * mm;
+  job.saw.longest_waste = load->settings_mm.longest_waste * mm;
 
   long long hurried = 0;
   for (int boards = 0; boards < BOARDS;) {

@@ -115,8 +115,8 @@ export fn Chooser.push(edit self, slice: Slice) -> List<Piece> fails BadSlice {
   first_new = @cutter.pieces.size
   spec scanned_in = @cutter
 
-  // Only a plan's first part is committed, since more of the board may show a better use for the
-  // rest.
+  // Nothing after a plan's first part is committed, since more of the board may show a better use
+  // for the rest.
   while @cutter.is_due() {
     invariant @cutter.has_only_added_to(scanned_in)
     decreases @cutter.scan.length - @cutter.scan.front

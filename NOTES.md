@@ -1,22 +1,29 @@
 # Notes
 
 ## Open questions
-None.
+- A part that's put back is planned in the wood that isn't committed yet, but some of that wood may
+  have passed the saw, as when a long knotty length has gone by with only rails wanted. Rule 5 wins
+  there: the part skips each place whose first cut is already too late, and that wood is waste. Is
+  that what's wanted?
 
 ## Rules that must always hold
 1. No part contains a defect that its grade forbids, or wood that's too narrow for it.
 2. Parts, waste and blade widths add up exactly to the board's length.
 3. A committed cut never moves, and no later cut damages a part that's been committed.
-4. No part is cut beyond the quantity ordered.
+4. No part is cut beyond the quantity ordered, except to replace one that was put back.
 5. Every cut is committed before it reaches the saw.
-6. Each part that's chosen begins a most valuable plan for the wood seen so far, unless the search
-   reached the caller's limit.
+6. Each part that's chosen begins a most valuable plan for the wood seen so far, of those that can
+   still be cut in time, unless the search reached the caller's limit.
 7. Every call returns, and none panics, once the saw and the order have been accepted.
 8. A search stops at the caller's limit, as soon as it has a plan and has finished its current round
    of placings.
 9. No part reaches into an end trim, or has a defect that its grade forbids within its margin, even
    in wood that's already committed.
-10. While any part is still wanted, no waste is committed that's longer than the longest waste.
+10. While any part is still wanted, no waste is committed that's longer than the longest waste,
+    except the rest of a board that's going to the rack (see Putting a part back).
+11. What remains of a line is always its quantity, less the parts committed, plus those put back.
+    It's never below 0 or above the quantity.
+12. A refused call changes nothing.
 
 A chop is a cut, so rules 2, 3 and 5 cover it too.
 
@@ -30,8 +37,19 @@ A chop is a cut, so rules 2, 3 and 5 cover it too.
   `distance - longest_slice - blade_width - max(blade_width, end_trim, margin)`. An order with a
   longer one is refused, even at a quantity of 0. The refusal names the first such line, and that
   line's own longest. The saw's answer for its longest part is for a margin of 0.
-- An order can't be changed, and a committed part can't be put back, as after a jam. Make a new
-  chooser between boards, from what `remaining` says.
+- An order can't be changed, except by putting a part back. Make a new chooser between boards, from
+  what `remaining` says.
+
+### Putting a part back
+- One part can be put back on a line between any two calls. The line's remaining count goes up at
+  once, so the order isn't filled. The call commits nothing, and what's committed stays.
+- It's refused if there's no such line, or if the line's remaining count is its whole quantity.
+- The part is planned like any other of its line, beginning with the board that's running. The next
+  push or finish can commit it at any place whose first cut hasn't passed the saw by that call. So a
+  part that begins right where the committed wood ends only needs its far end to be in time.
+- If the order is filled when a part is put back in the middle of a board, the rest of that board
+  goes to the rack in one piece, unchopped. That part, and any others put back during that board,
+  wait for the next. A board begins with its first accepted slice, and ends with `finish`.
 
 ### Where a part may lie
 - The wood of an end trim is ordinary waste and kerf.
@@ -56,8 +74,8 @@ A chop is a cut, so rules 2, 3 and 5 cover it too.
   a chop may be a shaving.
 - Waste that would be longer than the longest waste is chopped from its leading end into pieces of
   exactly that length, each followed by a cut, until what's left is no longer.
-- Once the order is filled, chopping stops. The rest of that board, and each later board, is one
-  piece of waste, with no cut.
+- Once the order is filled, chopping stops. The rest of that board is one piece of waste, with no
+  cut. So is each later board, unless a part is put back before it begins.
 - A part falls due at the last slice before any wanted part's first cut could pass the saw. The best
   plan's first part is then committed whole, with the waste before it, and counted off the order. It
   doesn't wait when only the cut just before it is due.

@@ -57,7 +57,12 @@ pub type Cutter {
   pub readonly pieces: List<Piece> = [],
   // Whether the scanner has seen the end of this board.
   pub readonly has_ended: Bool = false,
+  // Whether a part was put back during this board while the order was filled. The rest of the board
+  // then comes off in one piece, and whatever remains of the order waits for the next.
+  pub readonly is_for_rack: Bool = false,
 }
+  // **Quantity.**
+  claim every line in @lines { line.remaining <= line.part.quantity }
   claim every line in @lines { line.part.length <= @saw.longest_with(line.part.margin) }
   claim every line in @lines {
     @saw.usable_start(@scan.front)
@@ -83,20 +88,22 @@ pub type Cutter {
   claim every piece in @pieces {
     piece.fits_blade(@saw.blade_width, @has_ended and piece.next_start() == @scan.length)
   }
-  // **Short waste.** Only a board's last piece can be too long, and only once the order is filled.
+  // **Short waste.** Only a board's last piece can be too long, and only once the order has been
+  // filled.
   claim every piece in @pieces {
     if piece.is_long_waste(@saw) {
       @has_ended
         and piece.next_start() == @scan.length
-        and every line in @lines { line.remaining == 0 }
+        and (@is_for_rack or every line in @lines { line.remaining == 0 })
     }
   }
   // **In time.** No part that's wanted has missed its first cut.
-  claim every line in @lines {
+  claim @is_for_rack or every line in @lines {
     line.remaining == 0 or line.first_cut(@scan.front, @saw) >= @scan.length - @saw.distance
   }
   // Nor has a chop been missed.
   claim @saw.longest_waste == 0
+    or @is_for_rack
     or @scan.front + @saw.longest_waste >= @scan.length - @saw.distance
     or every line in @lines { line.remaining == 0 }
 
@@ -154,6 +161,7 @@ pub spec fn Cutter.has_only_added_to(self, before: Cutter) -> Bool {
   @pieces == before.pieces + added
     and @saw == before.saw
     and @has_ended == before.has_ended
+    and @is_for_rack == before.is_for_rack
     and @scan.length == before.scan.length
     and @scan.history == before.scan.history
     and (every piece in added { piece.is_in_time(@scan.length, @saw) })
@@ -199,6 +207,15 @@ pub fn Cutter.add(edit self, slice: Slice) {
   }
 }
 
+// Has one more of this line's parts wanted.
+pub fn Cutter.put_back(edit self, index: Size) {
+  proved require index < @lines.size and @lines[index].remaining < @lines[index].part.quantity
+  proved require not @has_ended
+
+  if @scan.length > 0 and @is_filled() { @is_for_rack = true }
+  @lines[index].remaining += 1
+}
+
 pub fn Cutter.is_filled(self) -> Bool { @lines.all(line => line.remaining == 0) }
 
 // Returns whether something has to be committed before the next slice.
@@ -211,7 +228,10 @@ fn Cutter.is_chop_due(self) -> Bool { @needs_chop(@deadline()) }
 
 // Returns whether waste from what's committed up to `end` would have to be chopped.
 fn Cutter.needs_chop(self, end: Int) -> Bool {
-  @saw.longest_waste > 0 and @scan.front + @saw.longest_waste < end and not @is_filled()
+  @saw.longest_waste > 0
+    and @scan.front + @saw.longest_waste < end
+    and not @is_for_rack
+    and not @is_filled()
 }
 
 // Returns whether a part has to be chosen now, because after one more slice it might be too late
@@ -223,6 +243,7 @@ fn Cutter.is_part_due(self) -> Bool {
   if deadline <= @scan.front - @saw.blade_width { return false }
 
   @lines.any(line => line.remaining > 0 and line.first_cut(@scan.front, @saw) < deadline)
+    and not @is_for_rack
 }
 
 fn Line.first_cut(self, front: Position, saw: Saw) -> Int {
@@ -239,11 +260,13 @@ pub fn Cutter.usable_end(self, margin: Setting) -> Int {
   @scan.length - if @has_ended { @saw.end_trim } else { @saw.lookahead(margin) }
 }
 
-// Returns whether one of this line's parts is still wanted, and has room in the wood that's been
-// seen.
+// Returns whether one of this line's parts is wanted from this board, and has room in the wood
+// that's been seen.
 pub fn Cutter.can_cut(self, index: Size) -> Bool {
   line = @lines.get(index) else return false
-  line.remaining > 0 and line.start + line.part.length <= @usable_end(line.part.margin)
+  not @is_for_rack
+    and line.remaining > 0
+    and line.start + line.part.length <= @usable_end(line.part.margin)
 }
 
 // Commits what's due, up to and including the best plan's first part. `planned` is that part's
@@ -386,5 +409,6 @@ pub fn Cutter.next_board(edit self) {
   @scan = Scan.new(@lines.map(line => line.part))
   @pieces.clear()
   @has_ended = false
+  @is_for_rack = false
   for edit line in @lines { line.start = @saw.end_trim }
 }

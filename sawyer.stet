@@ -17,6 +17,9 @@ pub data PartTooLong { index: Size, longest: Int }
 
 pub type BadSlice = no_length | too_long | negative_width | board_too_long
 
+// A line has `nothing_to_put_back` while its whole quantity remains.
+pub type BadPutBack = no_such_line | nothing_to_put_back
+
 // Cuts one order from one board after another.
 pub type Chooser { pub readonly cutter: Cutter, search_limit: Size, hurried_plans: Int = 0 }
   claim not @cutter.has_ended and not @cutter.is_due()
@@ -149,7 +152,9 @@ export fn Chooser.finish(edit self) -> List<Piece> {
 
   // **Short waste.**
   claim every piece in board {
-    if piece.is_long_waste(before.saw) { piece.next_start() == before.scan.length and @is_filled() }
+    if piece.is_long_waste(before.saw) {
+      piece.next_start() == before.scan.length and (@is_filled() or before.is_for_rack)
+    }
   }
 
   // **In time.**
@@ -186,11 +191,23 @@ export fn Chooser.finish(edit self) -> List<Piece> {
   rest
 }
 
+// Puts one spoiled part back on the line at `index` in the order, so that it's cut again. Call it
+// at any time. It commits nothing, and a call that's refused changes nothing.
+//
+// The part may be cut from the board that's running. But if the order was filled, the rest of that
+// board still comes off in one piece, and any parts that are put back wait for the next.
+export fn Chooser.put_back(edit self, index: Int) fails BadPutBack {
+  line = @cutter.lines.get(index) else fail :no_such_line
+  if line.remaining == line.part.quantity { fail :nothing_to_put_back }
+
+  @cutter.put_back(index)
+}
+
 // Returns how many of the part at `index` in the order have yet to be committed, or none if there's
 // no such part.
 export fn Chooser.remaining(self, index: Int) -> Quantity? { @cutter.lines.get(index)?.remaining }
 
-// Returns whether every part that was ordered has been committed.
+// Returns whether every part that was ordered, or put back, has been committed.
 export fn Chooser.is_filled(self) -> Bool { @cutter.is_filled() }
 
 // Returns how many plans have reached the search limit. They keep every rule, but may not have been

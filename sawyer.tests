@@ -378,3 +378,93 @@ test "the largest settings can be used" {
     end_waste(1_500_002_404, 499_997_596),
   ]
 }
+
+const one_rail = Part { ..rail, quantity: 1 }
+const nine_supports = Part { ..support, quantity: 9 }
+
+test "a part that's put back between boards is cut from the next" {
+  var chooser = Chooser.new(saw, [one_rail])
+  expect chooser.feed(2500).is_empty()
+  expect chooser.finish() == [cut_part(0, 0, 2400), end_waste(2404, 96)] and chooser.is_filled()
+
+  chooser.put_back(0)
+  expect chooser.remaining(0) == 1 and not chooser.is_filled()
+  expect chooser.feed(2500).is_empty()
+  expect chooser.finish() == [cut_part(0, 0, 2400), end_waste(2404, 96)] and chooser.is_filled()
+}
+
+test "only a part that's been committed can be put back" {
+  var chooser = Chooser.new(saw, [Part { ..rail, quantity: 2 }, Part { ..support, quantity: 0 }])
+  for index in [0, 1] { expect chooser.put_back(index) fails :nothing_to_put_back }
+  for index in [-1, 2, Int.min_value(), Int.max_value()] {
+    expect chooser.put_back(index) fails :no_such_line
+  }
+
+  expect parts_in(chooser.feed(2500) + chooser.finish()) == [(0, 0)]
+  chooser.put_back(0)
+  expect chooser.remaining(0) == 2
+  expect chooser.put_back(0) fails :nothing_to_put_back
+  expect chooser.remaining(0) == 2
+}
+
+test "a part that's put back is cut again from the board that's running" {
+  var chooser = Chooser.new(saw, [one_rail, nine_supports])
+  expect chooser.feed_to(3400) == [cut_part(0, 0, 2400)]
+  chooser.put_back(0)
+  expect chooser.feed_to(5800) == [cut_part(0, 2404, 4804)]
+  expect chooser.feed_to(6000).is_empty()
+  expect chooser.finish()
+    == [cut_part(1, 4808, 5208), cut_part(1, 5212, 5612), end_waste(5616, 384)]
+  expect chooser.remaining(0) == 0 and chooser.remaining(1) == 7
+}
+
+test "a part that's put back keeps its margin from a knot that went by while it wasn't wanted" {
+  var chooser =
+    Chooser.new(Saw { ..saw, end_trim: 25 }, [Part { ..one_rail, margin: 30 }, nine_supports])
+  expect parts_in(chooser.feed(2450) + chooser.finish()) == [(0, 25)]
+
+  expect (chooser.feed(430) + chooser.feed(20, small_knot) + chooser.feed_to(1000)).is_empty()
+  chooser.put_back(0)
+  expect chooser.feed_to(2910).is_empty()
+  expect chooser.feed_to(3020, rot) == [cut_waste(21, 21), cut_part(1, 25, 425)]
+  expect chooser.feed_to(3470, rot) == [cut_waste(47, 476), cut_part(0, 480, 2880)]
+  expect chooser.feed_to(3910, rot).is_empty()
+  expect chooser.finish() == [end_waste(2884, 1026)]
+}
+
+test "the rest of the board that filled the order stays whole, and the next is chopped" {
+  var chooser = Chooser.new(Saw { ..saw, longest_waste: 300 }, [one_rail])
+  expect chooser.feed_to(3300) == [cut_part(0, 0, 2400)]
+  chooser.put_back(0)
+  expect chooser.remaining(0) == 1 and not chooser.is_filled()
+  expect chooser.feed_to(6000).is_empty()
+  expect chooser.finish() == [end_waste(2404, 3596)]
+
+  expect chooser.feed(700, rot) + chooser.finish()
+    == [cut_waste(300, 300), cut_waste(300, 604), end_waste(608, 92)]
+  expect parts_in(chooser.feed(2500) + chooser.finish()) == [(0, 0)]
+}
+
+test "every part that's put back during a board for the rack waits for the next" {
+  var chooser = Chooser.new(saw, [Part { ..support, quantity: 2 }])
+  expect parts_in(chooser.feed(900) + chooser.finish()) == [(0, 0), (0, 404)]
+
+  expect chooser.feed(100).is_empty()
+  for _ in 0..2 { chooser.put_back(0) }
+  expect chooser.remaining(0) == 2
+  expect chooser.feed(800) + chooser.finish() == [end_waste(0, 900)]
+  expect parts_in(chooser.feed(900) + chooser.finish()) == [(0, 0), (0, 404)]
+}
+
+test "a slice that's refused doesn't begin a board, but the shortest that's accepted does" {
+  var chooser = Chooser.new(saw, [one_rail])
+  expect parts_in(chooser.feed(2500) + chooser.finish()) == [(0, 0)]
+
+  expect chooser.push(Slice { length: 11, width: 150 }) fails :too_long
+  chooser.put_back(0)
+  expect parts_in(chooser.feed(2500) + chooser.finish()) == [(0, 0)]
+
+  expect chooser.feed(1).is_empty()
+  chooser.put_back(0)
+  expect chooser.feed(2499) + chooser.finish() == [end_waste(0, 2500)]
+}

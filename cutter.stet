@@ -70,10 +70,12 @@ pub type Cutter {
         <= max(@scan.length + line.part.margin, @saw.end_trim)
       and has_room(@scan.history, line.part, line.start)
   }
-  // No sooner place has room, so no good wood is passed over.
+  // No sooner place has room and can still be cut, so no good wood is passed over.
   claim every line in @lines {
     @scan.is_for(line.part) and every sooner in @saw.usable_start(@scan.front)..line.start {
       not has_room(@scan.history, line.part, sooner)
+        or Line { ..line, start: sooner }.first_cut(@scan.front, @saw)
+          < @scan.length - @saw.distance
     }
   }
   // **No defects.**
@@ -97,15 +99,19 @@ pub type Cutter {
         and (@is_for_rack or every line in @lines { line.remaining == 0 })
     }
   }
-  // **In time.** No part that's wanted has missed its first cut.
-  claim @is_for_rack or every line in @lines {
-    line.remaining == 0 or line.first_cut(@scan.front, @saw) >= @scan.length - @saw.distance
-  }
-  // Nor has a chop been missed.
+  // **In time.** No chop has been missed. For parts, see `is_on_time`.
   claim @saw.longest_waste == 0
     or @is_for_rack
     or @scan.front + @saw.longest_waste >= @scan.length - @saw.distance
     or every line in @lines { line.remaining == 0 }
+
+// Whether no part that's wanted has missed its first cut. Only one that's just been put back can
+// have.
+pub spec fn Cutter.is_on_time(self) -> Bool {
+  every line in @lines {
+    line.remaining == 0 or line.first_cut(@scan.front, @saw) >= @scan.length - @saw.distance
+  }
+}
 
 pub spec fn Piece.kerf(self) -> Int { @cut?.kerf else 0 }
 pub spec fn Piece.next_start(self) -> Int { @start + @length + @kerf() }
@@ -207,13 +213,25 @@ pub fn Cutter.add(edit self, slice: Slice) {
   }
 }
 
-// Has one more of this line's parts wanted.
+// Has one more of this line's parts wanted. Its first cut may have passed the saw while it wasn't,
+// so call `skip_missed` before committing anything.
 pub fn Cutter.put_back(edit self, index: Size) {
   proved require index < @lines.size and @lines[index].remaining < @lines[index].part.quantity
   proved require not @has_ended
 
   if @scan.length > 0 and @is_filled() { @is_for_rack = true }
   @lines[index].remaining += 1
+}
+
+// Moves each wanted part whose first cut has passed the saw to the first place that's still in
+// time.
+pub fn Cutter.skip_missed(edit self) {
+  passed = @scan.length - @saw.distance
+  for edit line in @lines {
+    if line.remaining > 0 and line.first_cut(@scan.front, @saw) < passed {
+      line.start = @scan.earliest_start(line.part, passed + @saw.blade_width)
+    }
+  }
 }
 
 pub fn Cutter.is_filled(self) -> Bool { @lines.all(line => line.remaining == 0) }

@@ -115,6 +115,8 @@ export fn Chooser.push(edit self, slice: Slice) -> List<Piece> fails BadSlice {
   // Nearly every push ends here, which saves copying an empty list.
   if not @cutter.is_due() { return [] }
 
+  // A part that's missed its first cut counts as due, so only these pushes need to look for one.
+  @cutter.skip_missed()
   first_new = @cutter.pieces.size
   spec scanned_in = @cutter
 
@@ -169,6 +171,7 @@ export fn Chooser.finish(edit self) -> List<Piece> {
 
   first_new = @cutter.pieces.size
   @cutter.end_scan()
+  @cutter.skip_missed()
   parts = plan(@cutter, @search_limit, edit @hurried_plans)
   spec ended = @cutter
   for at, part in parts {

@@ -468,3 +468,47 @@ test "a slice that's refused doesn't begin a board, but the shortest that's acce
   chooser.put_back(0)
   expect chooser.feed(2499) + chooser.finish() == [end_waste(0, 2500)]
 }
+
+// Returns a chooser that has cut its one support, and has since waited through `length` of wood
+// that would suit a support but no rail.
+fn chooser_waiting_for_rails(with_saw: Saw, length: Int) -> Chooser {
+  var chooser = Chooser.new(with_saw, [rail, Part { ..support, quantity: 1 }])
+  expect parts_in(chooser.feed(500) + chooser.finish()) == [(1, with_saw.end_trim)]
+  expect parts_in(chooser.feed(length, small_knot)).is_empty()
+  chooser
+}
+
+test "a part that's put back takes the first place that's still in time at the next call" {
+  var chooser = chooser_waiting_for_rails(Saw { ..saw, end_trim: each(0, 25) }, 5000)
+  chooser.put_back(1)
+
+  // With 0, the board ends.
+  more = each(0, 1, 10)
+  pieces = if more == 0 { chooser.finish() } else { chooser.feed(more, small_knot) }
+  expect pieces[..2] == [cut_waste(2000 + more, 2000 + more), cut_part(1, 2004 + more, 2404 + more)]
+}
+
+test "a part that's put back can begin in wood that's passed the saw, while its end is in time" {
+  var early = chooser_waiting_for_rails(saw, 3390)
+  early.put_back(1)
+  expect early.feed(10, small_knot) == [cut_part(1, 0, 400)]
+
+  var late = chooser_waiting_for_rails(saw, 3391)
+  late.put_back(1)
+  expect late.feed(10, small_knot) == [cut_waste(401, 401), cut_part(1, 405, 805)]
+}
+
+test "a part that's put back too late for its wood waits for more, and keeps its margin" {
+  var chooser = Chooser.new(saw, [rail, Part { ..support, quantity: 1, margin: 30 }])
+  expect parts_in(chooser.feed(500) + chooser.finish()) == [(1, 0)]
+  expect (chooser.feed(1000, small_knot) + chooser.feed(3000, rot)).is_empty()
+
+  chooser.put_back(1)
+  expect chooser.feed_to(7020, small_knot) == [cut_waste(4026, 4026), cut_part(1, 4030, 4430)]
+}
+
+test "a part that's put back skips the wood that's passed the saw since the last chop" {
+  var chooser = chooser_waiting_for_rails(Saw { ..saw, longest_waste: 1000 }, 4990)
+  chooser.put_back(1)
+  expect chooser.feed(10, small_knot) == [cut_waste(996, 2000), cut_part(1, 2004, 2404)]
+}

@@ -10,12 +10,15 @@ import ./wood { Defects, Grade, Part, Slice }
 type Model {
   saw: Saw,
   order: List<Part>,
+  // How many of each line are wanted from this board.
   left: List<Int>,
   // The slice that each unit of the board was in.
   units: List<Slice> = [],
   // Where the next piece has to begin.
   front: Int = 0,
   has_ended: Bool = false,
+  // How many of each line were put back during this board, and wait for the next.
+  waiting: List<Int>,
   hurried_plans: Int = 0,
 }
 
@@ -46,6 +49,15 @@ fn Model.fits(self, part: Part, start: Int) -> Bool {
     and @suits(part, start)
 }
 
+// Returns the first cut that the part would need, if it came next and began at `start`.
+fn Model.first_cut(self, part: Part, start: Int) -> Int {
+  if start == @front { start + part.length } else { start - @saw.blade_width }
+}
+
+fn Model.is_too_late(self, part: Part, start: Int) -> Bool {
+  @units.size - @first_cut(part, start) > @saw.distance
+}
+
 // The values that have been worked out, by where the wood starts and what's left of the order.
 type Known = Map<(Int, List<Int>), Int>
 
@@ -68,7 +80,7 @@ fn Model.most_value(self, start: Int, left: [Int], edit known: Known) -> Int {
 // Returns none if the part isn't wanted, or can't begin right at `start`.
 fn Model.most_beginning_with(self, index: Int, start: Int, left: [Int], edit known: Known) -> Int? {
   part = @order[index]
-  if left[index] == 0 or not @fits(part, start) { return none }
+  if left[index] == 0 or not @fits(part, start) or @is_too_late(part, start) { return none }
 
   var fewer = copy left
   fewer[index] -= 1
@@ -104,9 +116,8 @@ fn Model.is_part_due(self) -> Bool {
     if @left[index] == 0 { continue }
 
     var start = @front
-    while not @suits(part, start) { start += 1 }
-    first_cut = if start == @front { start + part.length } else { start - @saw.blade_width }
-    if first_cut < @units.size + @saw.longest_slice - @saw.distance { return true }
+    while not @suits(part, start) or @is_too_late(part, start) { start += 1 }
+    if @first_cut(part, start) < @units.size + @saw.longest_slice - @saw.distance { return true }
   }
 
   false
@@ -183,6 +194,32 @@ fn Model.commit(edit self, pieces: [Piece], has_ended: Bool, hurried_plans: Int)
   }
 }
 
+// Puts a part back in both the chooser and the model, and checks the answer.
+fn Model.put_back(edit self, edit chooser: Chooser, index: Int) {
+  if index < 0 or index >= @order.size {
+    expect chooser.put_back(index) fails :no_such_line
+  } else if @left[index] + @waiting[index] == @order[index].quantity {
+    expect chooser.put_back(index) fails :nothing_to_put_back
+  } else {
+    chooser.put_back(index)
+    must_wait = not @units.is_empty() and @left.all(left => left == 0)
+    if must_wait { @waiting[index] += 1 } else { @left[index] += 1 }
+  }
+
+  @check_counts(chooser)
+}
+
+fn Model.check_counts(self, chooser: Chooser) {
+  for index, left in @left { expect chooser.remaining(index) == left + @waiting[index] }
+  expect chooser.is_filled() == (@left.sum() + @waiting.sum() == 0)
+}
+
+fn Model.next_board(edit self) {
+  @units.clear()
+  @front = 0
+  for index, edit left in @left { left += replace(edit @waiting[index], 0) }
+}
+
 // Returns the order line and the start of the first part among the pieces.
 fn next_part(pieces: [Piece]) -> (Int, Int)? {
   for piece in pieces {
@@ -221,8 +258,20 @@ fn random_setting(edit rng: random.Rng, has_settings: Bool, most: Int) -> Int {
   if has_settings and rng.below(3) > 0 { 1 + rng.below(most) } else { 0 }
 }
 
+// Returns the lines that the operator puts a part back on between two calls. There are usually
+// none, and some aren't in the order.
+fn random_put_backs(edit rng: random.Rng, has_put_backs: Bool, lines: Int) -> List<Int> {
+  if not has_put_backs or rng.below(8) > 0 { return [] }
+  List.filled_by(1 + rng.below(3), _ => rng.below(lines + 2) - 1)
+}
+
 // Returns how many plans were hurried.
-fn run_random_job(seed: u64, search_limit: Size, has_settings: Bool) -> Int {
+fn run_random_job(
+  seed: u64,
+  search_limit: Size,
+  has_settings: Bool,
+  has_put_backs: Bool = false,
+) -> Int {
   var rng = random.new(seed)
   blade_width = 1 + rng.below(3)
 
@@ -250,35 +299,56 @@ fn run_random_job(seed: u64, search_limit: Size, has_settings: Bool) -> Int {
   }
 
   var chooser = Chooser.new(saw, order, search_limit)
-  var model = Model { saw, order, left: order.map(part => part.quantity) }
+  var model = Model {
+    saw,
+    order,
+    left: order.map(part => part.quantity),
+    waiting: order.map(_ => 0),
+  }
+
   for _ in 0..3 {
     rarity = 5 + rng.below(60)
     for _ in 0..rng.below(35) {
+      for index in random_put_backs(edit rng, has_put_backs, order.size) {
+        model.put_back(edit chooser, index)
+      }
+
       slice = random_slice(edit rng, saw, rarity)
       model.units.grow_by(slice.length, slice)
       pieces = chooser.push(slice)
       model.commit(pieces, false, chooser.hurried_plans())
     }
 
+    for index in random_put_backs(edit rng, has_put_backs, order.size) {
+      model.put_back(edit chooser, index)
+    }
+
     rest = chooser.finish()
     model.commit(rest, true, chooser.hurried_plans())
     expect model.front == model.units.size
-    for index, left in model.left { expect chooser.remaining(index) == left }
-    expect chooser.is_filled() == model.left.all(left => left == 0)
-
-    model.units.clear()
-    model.front = 0
+    model.check_counts(chooser)
+    model.next_board()
   }
 
   model.hurried_plans
 }
 
 test "each commitment keeps the rules, and begins a most valuable plan" (seed: u64) {
-  expect run_random_job(seed, 1 << 56, has_settings: each(false, true)) == 0
+  expect run_random_job(
+    seed,
+    1 << 56,
+    has_settings: each(false, true),
+    has_put_backs: each(false, true),
+  ) == 0
 }
 
 test "a search that's cut short keeps the rules, and says when it may have lost value" (seed: u64) {
-  _ = run_random_job(seed, each(0, 30), has_settings: each(false, true))
+  _ = run_random_job(
+    seed,
+    each(0, 30),
+    has_settings: each(false, true),
+    has_put_backs: each(false, true),
+  )
 }
 
 // A tie that the search could get wrong comes up in only a few jobs in a thousand, so these are
@@ -289,4 +359,9 @@ test "3,000 jobs all break their ties by the rule" {
 
 test "3,000 jobs keep the rules with the settings mixed" {
   expect run_random_job(u64(each(0..3000)), 1 << 56, has_settings: true) == 0
+}
+
+test "3,000 jobs keep the rules while parts are put back" {
+  seed = u64(each(0..3000))
+  expect run_random_job(seed, 1 << 56, has_settings: seed % 2 == 1, has_put_backs: true) == 0
 }

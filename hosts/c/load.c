@@ -23,18 +23,20 @@ typedef struct {
   bool is_priced_by_length;  // Many plans are then nearly equal, which makes the search hard.
   int hurried_plans;  // This doesn't depend on the machine. README.md's table has it too.
   struct { int end_trim, margin, longest_waste; } settings_mm;
+  int mm_between_put_backs;  // With 0, no part is put back.
 } Load;
 
 static const Load loads[] = {
-  {"6 lines", 6, 200, 1, 3500, 700, false, 0, {0}},
-  {"30 lines", 30, 40, 1, 3500, 700, false, 0, {0}},
-  {"30 lines, whole boards", 30, 40, 1, 7000, 700, false, 0, {0}},
-  {"30 lines, 1 to 3 of each", 30, 3, 10, 7000, 700, false, 1, {0}},
-  {"the same, flawless", 30, 3, 10, 7000, 1000000, false, 0, {0}},
-  {"100 lines, 1 to 3 of each", 100, 3, 10, 7000, 700, false, 7, {0}},
-  {"the same, by length, in um", 100, 3, 1000, 7000, 3000, true, 67, {0}},
-  {"30 lines, with settings", 30, 40, 1, 3500, 700, false, 0, {25, 30, 300}},
-  {"the same, chopped to 10 mm", 30, 40, 1, 3500, 700, false, 0, {25, 30, 10}},
+  {"6 lines", 6, 200, 1, 3500, 700, false, 0, {0}, 0},
+  {"30 lines", 30, 40, 1, 3500, 700, false, 0, {0}, 0},
+  {"30 lines, whole boards", 30, 40, 1, 7000, 700, false, 0, {0}, 0},
+  {"30 lines, 1 to 3 of each", 30, 3, 10, 7000, 700, false, 1, {0}, 0},
+  {"the same, flawless", 30, 3, 10, 7000, 1000000, false, 0, {0}, 0},
+  {"100 lines, 1 to 3 of each", 100, 3, 10, 7000, 700, false, 7, {0}, 0},
+  {"the same, by length, in um", 100, 3, 1000, 7000, 3000, true, 67, {0}, 0},
+  {"30 lines, with settings", 30, 40, 1, 3500, 700, false, 0, {25, 30, 300}, 0},
+  {"the same, chopped to 10 mm", 30, 40, 1, 3500, 700, false, 0, {25, 30, 10}, 0},
+  {"6 lines, parts put back", 6, 8, 1, 3500, 3000, false, 0, {25, 30, 300}, 2000},
 };
 
 typedef struct {
@@ -44,6 +46,7 @@ typedef struct {
   int64_t left[MAX_LINES];
   sawyer_Slice slices[MAX_BOARD_MM];  // Each is a millimeter long.
   int64_t length, scanned, front;
+  bool is_for_rack;  // A part was put back during this board, while the order was filled.
   double total_ms, slowest_ms;
 } Job;
 
@@ -91,6 +94,13 @@ static int make_board(Job *job) {
   return count;
 }
 
+static bool is_filled(const Job *job) {
+  for (int i = 0; i < job->load->lines; i++) {
+    if (job->left[i] > 0) return false;
+  }
+  return true;
+}
+
 static void check_part(Job *job, const sawyer_Piece *piece) {
   const sawyer_Part *part = &job->order[piece->kind.part];
   EXPECT(piece->length == part->length && --job->left[piece->kind.part] >= 0);
@@ -110,13 +120,14 @@ static void check_part(Job *job, const sawyer_Piece *piece) {
 
 static void check_waste(const Job *job, const sawyer_Piece *piece) {
   if (job->saw.longest_waste == 0 || piece->length <= job->saw.longest_waste) return;
-  for (int i = 0; i < job->load->lines; i++) EXPECT(job->left[i] == 0);
+  EXPECT(job->is_for_rack || is_filled(job));
 }
 
 static void check_pieces(Job *job, sawyer_PieceList *pieces) {
   for (size_t i = 0; i < pieces->size; i++) {
     const sawyer_Piece *piece = &pieces->data[i];
     EXPECT(piece->start == job->front);
+    EXPECT(!job->is_for_rack || (piece->kind.kind == sawyer_Kind_waste && !piece->cut.is_some));
     job->front += piece->length + (piece->cut.is_some ? piece->cut.value.kerf : 0);
     EXPECT(job->front <= job->scanned);
     EXPECT(!piece->cut.is_some || piece->cut.value.at >= job->scanned - job->saw.distance);
@@ -124,6 +135,14 @@ static void check_pieces(Job *job, sawyer_PieceList *pieces) {
     else check_waste(job, piece);
   }
   sawyer_drop_PieceList(pieces);
+}
+
+static void put_back(Job *job, sawyer_Chooser *chooser, int64_t line) {
+  bool is_accepted = sawyer_Chooser_put_back(chooser, line).kind == sawyer_NothingOrBadPutBack_ok;
+  EXPECT(is_accepted == (job->left[line] < job->order[line].quantity));
+  if (!is_accepted) return;
+  if (job->scanned > 0 && is_filled(job)) job->is_for_rack = true;
+  job->left[line]++;
 }
 
 // Adds the time since `start`. Reading the clock costs more than most pushes do, so it's only read
@@ -138,8 +157,11 @@ static void add_time(Job *job, double start) {
 static void run_board(Job *job, sawyer_Chooser *chooser, int count) {
   job->length = (int64_t)count * job->load->units_per_mm;
   job->scanned = job->front = 0;
+  job->is_for_rack = false;
+  int rarity = job->load->mm_between_put_backs;
   double start = now_ms();
   for (int i = 0; i < count; i++) {
+    if (rarity > 0 && below(rarity) == 0) put_back(job, chooser, below(job->load->lines));
     sawyer_PieceListOrBadSlice pushed = sawyer_Chooser_push(chooser, &job->slices[i]);
     EXPECT(pushed.kind == sawyer_PieceListOrBadSlice_ok);
     job->scanned += job->slices[i].length;

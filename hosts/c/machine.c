@@ -26,11 +26,13 @@ typedef struct {
 typedef struct {
   int64_t length, width;
   Flaw flaws[3];
+  // The operator puts a part back on `line` once the scan reaches `at`. With 0, none is spoiled.
+  struct { int64_t at, line; } spoiled;
 } Board;
 
 static const Board boards[] = {
-  {4800, 150, {{0, 60, {.split = true}}, {300, 320, {.small_knot = true}}, {3900, 3960, {.large_knot = true}}}},
-  {5000, 145, {{1150, 1170, {.small_knot = true}}, {1400, 2100, {.rot = true}}}},
+  {4800, 150, {{0, 60, {.split = true}}, {300, 320, {.small_knot = true}}, {3900, 3960, {.large_knot = true}}}, {4000, 2}},
+  {5000, 145, {{1150, 1170, {.small_knot = true}}, {1400, 2100, {.rot = true}}}, {0}},
 };
 
 static sawyer_Slice scan(const Board *board, int64_t at) {
@@ -65,6 +67,15 @@ static void send_to_saw(sawyer_PieceList *pieces, int64_t scanned) {
   sawyer_drop_PieceList(pieces);
 }
 
+// A wrong press of the button changes nothing, so the feed needn't stop for it.
+static void put_back(sawyer_Chooser *chooser, int64_t line, int64_t scanned) {
+  sawyer_NothingOrBadPutBack answer = sawyer_Chooser_put_back(chooser, line);
+  printf("  scanned %4" PRId64 ": ", scanned);
+  if (answer.kind == sawyer_NothingOrBadPutBack_ok) printf("one %s put back\n", names[line]);
+  else if (answer.failed == sawyer_BadPutBack_no_such_line) printf("the order has no such line\n");
+  else printf("no %s to put back\n", names[line]);
+}
+
 static void run_board(sawyer_Chooser *chooser, const Board *board) {
   for (int64_t scanned = 0; scanned < board->length;) {
     sawyer_Slice slice = scan(board, scanned);
@@ -73,6 +84,7 @@ static void run_board(sawyer_Chooser *chooser, const Board *board) {
     if (pushed.kind == sawyer_PieceListOrBadSlice_failed) stop_feed("the scanner gave a bad slice");
     scanned += slice.length;
     send_to_saw(&pushed.ok, scanned);
+    if (scanned == board->spoiled.at) put_back(chooser, board->spoiled.line, scanned);
   }
 
   sawyer_PieceList rest;

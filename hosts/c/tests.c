@@ -104,10 +104,32 @@ static void a_rejected_order_leaves_a_running_chooser_alone(void) {
   sawyer_drop_Chooser(&running.ok);
 }
 
+static bool is_refused(sawyer_Chooser *chooser, int64_t index, sawyer_BadPutBack why) {
+  sawyer_NothingOrBadPutBack answer = sawyer_Chooser_put_back(chooser, index);
+  return answer.kind == sawyer_NothingOrBadPutBack_failed && answer.failed == why;
+}
+
+// These are the plain calls, which would abort if an index were out of its type's range.
+static void a_refused_put_back_never_stops_the_process(void) {
+  sawyer_Part part = rail;
+  part.quantity = INT64_MAX;
+  sawyer_ChooserOrPartTooLong made = sawyer_Chooser_new(&saw, (sawyer_PartSlice){&part, 1}, 0);
+  EXPECT(made.kind == sawyer_ChooserOrPartTooLong_ok);
+
+  const int64_t missing[] = {INT64_MIN, -1, 1, INT64_C(1) << 32, INT64_MAX};
+  for (size_t i = 0; i < sizeof missing / sizeof *missing; i++) {
+    EXPECT(is_refused(&made.ok, missing[i], sawyer_BadPutBack_no_such_line));
+  }
+  EXPECT(is_refused(&made.ok, 0, sawyer_BadPutBack_nothing_to_put_back));
+  EXPECT(sawyer_Chooser_remaining(&made.ok, 0).value == INT64_MAX);
+  sawyer_drop_Chooser(&made.ok);
+}
+
 int main(void) {
   values_out_of_range_are_rejected();
   settings_run_from_0_to_the_longest_length();
   a_part_that_is_too_long_is_named();
   a_chooser_outlives_its_order_and_a_bad_slice();
   a_rejected_order_leaves_a_running_chooser_alone();
+  a_refused_put_back_never_stops_the_process();
 }

@@ -258,10 +258,9 @@ fn Cutter.is_part_due(self) -> Bool {
   deadline = @deadline()
 
   // No first cut can be this soon, so most pushes needn't look at the lines.
-  if deadline <= @scan.front - @saw.blade_width { return false }
+  if deadline <= @scan.front - @saw.blade_width or @is_for_rack { return false }
 
   @lines.any(line => line.remaining > 0 and line.first_cut(@scan.front, @saw) < deadline)
-    and not @is_for_rack
 }
 
 fn Line.first_cut(self, front: Position, saw: Saw) -> Int {

@@ -60,6 +60,8 @@ pub type Cutter {
   // Whether a part was put back during this board while the order was filled. The rest of the board
   // then comes off in one piece, and whatever remains of the order waits for the next.
   pub readonly is_for_rack: Bool = false,
+  // Whether any part has been put back since the last board ended. Only the claims keep this.
+  pub readonly has_put_back: ProofOnly<Bool> = proof_only(false),
 }
   // **Quantity.**
   claim every line in @lines { line.remaining <= line.part.quantity }
@@ -70,12 +72,12 @@ pub type Cutter {
         <= max(@scan.length + line.part.margin, @saw.end_trim)
       and has_room(@scan.history, line.part, line.start)
   }
-  // No sooner place has room and can still be cut, so no good wood is passed over.
+  // No sooner place has room, so no good wood is passed over, unless it was already too late for a
+  // part that was put back.
   claim every line in @lines {
     @scan.is_for(line.part) and every sooner in @saw.usable_start(@scan.front)..line.start {
       not has_room(@scan.history, line.part, sooner)
-        or Line { ..line, start: sooner }.first_cut(@scan.front, @saw)
-          < @scan.length - @saw.distance
+        or (@has_put_back and @is_too_late(line.part, sooner))
     }
   }
   // **No defects.**
@@ -99,18 +101,25 @@ pub type Cutter {
         and (@is_for_rack or every line in @lines { line.remaining == 0 })
     }
   }
-  // **In time.** No chop has been missed. For parts, see `is_on_time`.
+  // **In time.** Only a part that was put back can have missed its first cut.
+  claim @has_put_back or (@is_on_time() and not @is_for_rack)
+  // No chop has been missed.
   claim @saw.longest_waste == 0
     or @is_for_rack
     or @scan.front + @saw.longest_waste >= @scan.length - @saw.distance
     or every line in @lines { line.remaining == 0 }
 
-// Whether no part that's wanted has missed its first cut. Only one that's just been put back can
-// have.
+// Whether no part that's wanted has missed its first cut.
 pub spec fn Cutter.is_on_time(self) -> Bool {
   every line in @lines {
-    line.remaining == 0 or line.first_cut(@scan.front, @saw) >= @scan.length - @saw.distance
+    line.remaining == 0 or not @is_too_late(line.part, line.start)
   }
+}
+
+// Whether the first cut that the part would need, if it began at `start`, has passed the saw.
+spec fn Cutter.is_too_late(self, part: Part, start: Int) -> Bool {
+  first_cut = if start == @scan.front { start + part.length } else { start - @saw.blade_width }
+  first_cut < @scan.length - @saw.distance
 }
 
 pub spec fn Piece.kerf(self) -> Int { @cut?.kerf else 0 }
@@ -137,6 +146,11 @@ pub spec fn Piece.spares_ends(self, end_trim: Int, scanned: Int) -> Bool {
 
 pub spec fn Piece.is_long_waste(self, saw: Saw) -> Bool {
   @kind is :waste and saw.longest_waste != 0 and @length > saw.longest_waste
+}
+
+// Whether there's at most one piece, which is waste with no cut.
+pub spec fn is_uncut(pieces: [Piece]) -> Bool {
+  pieces.size == 0 or (pieces.size == 1 and pieces[0].kind is :waste and pieces[0].cut is none)
 }
 
 // Whether the pieces and their kerfs cover the board up to `end`, with no gap or overlap.
@@ -168,6 +182,7 @@ pub spec fn Cutter.has_only_added_to(self, before: Cutter) -> Bool {
     and @saw == before.saw
     and @has_ended == before.has_ended
     and @is_for_rack == before.is_for_rack
+    and (@is_on_time() or not before.is_on_time())
     and @scan.length == before.scan.length
     and @scan.history == before.scan.history
     and (every piece in added { piece.is_in_time(@scan.length, @saw) })
@@ -199,9 +214,14 @@ pub fn Cutter.new(saw: Saw, parts: [Part]) -> Cutter {
   Cutter { saw, lines, scan: Scan.new(parts) }
 }
 
+// Whether another slice can be taken. Nothing is due, except perhaps a part that was put back.
+pub spec fn Cutter.is_ready(self) -> Bool {
+  not @is_chop_due() and (@has_put_back or not @is_part_due())
+}
+
 pub fn Cutter.add(edit self, slice: Slice) {
   require 0 < slice.length <= max_position - @scan.length, slice.width >= 0, not @has_ended
-  proved require slice.length <= @saw.longest_slice and not @is_due()
+  proved require slice.length <= @saw.longest_slice and @is_ready()
 
   start = @scan.length
   @scan.add(slice)
@@ -221,11 +241,14 @@ pub fn Cutter.put_back(edit self, index: Size) {
 
   if @scan.length > 0 and @is_filled() { @is_for_rack = true }
   @lines[index].remaining += 1
+  @has_put_back = proof_only(true)
 }
 
 // Moves each wanted part whose first cut has passed the saw to the first place that's still in
 // time.
 pub fn Cutter.skip_missed(edit self) {
+  claim @is_on_time() and counts_down(old @lines, [], @lines)
+
   passed = @scan.length - @saw.distance
   for edit line in @lines {
     if line.remaining > 0 and line.first_cut(@scan.front, @saw) < passed {
@@ -290,7 +313,7 @@ pub fn Cutter.can_cut(self, index: Size) -> Bool {
 // line, or none if nothing fits. A chop in front of that part leaves the plan the best, so one plan
 // serves for them all.
 pub fn Cutter.commit_due(edit self, planned: Size?) {
-  proved require @is_due()
+  proved require @is_due() and @is_on_time()
   proved require if planned is some(index) {
     @can_cut(index)
   } else {
@@ -321,7 +344,7 @@ fn Cutter.needs_chop_before(self, index: Size) -> Bool {
 // Commits one part of this line at the first place that it fits, along with any waste before it.
 pub fn Cutter.cut(edit self, index: Size) {
   require @can_cut(index)
-  proved require @can_cut(index)
+  proved require @can_cut(index) and @is_on_time()
   claim @has_only_added_to(old self)
   claim old @scan.front
     < @scan.front
@@ -342,7 +365,7 @@ pub fn Cutter.cut(edit self, index: Size) {
 }
 
 fn Cutter.cut_without_chops(edit self, index: Size) {
-  proved require @can_cut(index) and not @needs_chop_before(index)
+  proved require @can_cut(index) and @is_on_time() and not @needs_chop_before(index)
   claim @has_only_added_to(old self)
   claim old @scan.front
     < @scan.front
@@ -402,9 +425,11 @@ pub fn Cutter.waste_rest(edit self) {
   require @has_ended
   claim @has_only_added_to(old self)
   claim @scan.front == @scan.length
+  claim if @is_for_rack { is_uncut(@pieces[old @pieces.size..]) }
 
   while @needs_chop(@scan.length) {
     invariant @has_only_added_to(old self)
+    invariant if @is_for_rack { @pieces.size == old @pieces.size }
     decreases @scan.length - @scan.front
 
     @chop()
@@ -419,7 +444,7 @@ pub fn Cutter.waste_rest(edit self) {
 }
 
 pub fn Cutter.next_board(edit self) {
-  claim not @has_ended and not @is_due()
+  claim not @has_ended and not @is_for_rack and not @is_due()
   claim @scan.length == 0 and @scan.history.is_empty() and @pieces.is_empty()
   claim @saw == old @saw and counts_down(old @lines, [], @lines)
 
@@ -427,5 +452,6 @@ pub fn Cutter.next_board(edit self) {
   @pieces.clear()
   @has_ended = false
   @is_for_rack = false
+  @has_put_back = proof_only(false)
   for edit line in @lines { line.start = @saw.end_trim }
 }

@@ -4,8 +4,9 @@ import ./cutter { Line, Piece, Saw, count_of, counts_down, tiles }
 import ./sawyer { Chooser }
 import ./wood { Part, Slice, forbids, spoils }
 
-// Cuts an order from any number of boards. However bad the slices are, the workshop never gets more
-// of a part than it ordered, and it's told truly how many are still to come.
+// Cuts an order from any number of boards, with nothing put back. However bad the slices are, the
+// workshop never gets more of a part than it ordered, and it's told truly how many are still to
+// come.
 pub fn cut_order(
   saw: Saw,
   order: [Part],
@@ -34,14 +35,60 @@ pub fn cut_order(
   (pieces, chooser.remaining(index))
 }
 
+pub type Call = push(Slice) | finish | put_back(Int)
+
+// What one line of the order has come to.
+pub data Tally { pieces: List<Piece>, put_back: List<Int>, remaining: Int? }
+
+// Makes any calls in any order. The workshop is never left with more unspoiled parts than it
+// ordered, can't put back more than it's been given, and is told truly how many are still to come.
+pub fn make_calls(
+  saw: Saw,
+  order: [Part],
+  calls: [Call],
+  search_limit: Size,
+  index: Size,
+) -> Tally {
+  spec unspoiled = count_of(index, result.pieces) - result.put_back.count(line => line == index)
+
+  require index < order.size
+  claim if succeeds { 0 <= unspoiled <= order[index].quantity }
+  claim if succeeds {
+    result.remaining is some(left) and unspoiled + left == order[index].quantity
+  }
+
+  var chooser = Chooser.new(saw, order, search_limit)
+  var pieces = List<Piece>(), put_back = List<Int>()
+  for call in calls {
+    invariant chooser.cutter.lines.get(index) is some(line)
+      and line.part == order[index]
+      and count_of(index, pieces) - put_back.count(each => each == index) + line.remaining
+        == order[index].quantity
+
+    match call {
+      :push(slice) => pieces.append(chooser.push(slice) catch _ { continue })
+      :finish => pieces.append(chooser.finish())
+      :put_back(line) => {
+        chooser.put_back(line) catch _ { continue }
+        put_back.push(line)
+      }
+    }
+  }
+
+  Tally { pieces, put_back, remaining: chooser.remaining(index) }
+}
+
 // The workshop isn't told to stop while a part is missing, or to go on when none is.
 pub proof fn is_filled_just_when_nothing_remains(chooser: Chooser) {
   claim chooser.is_filled() == every index: Int { (chooser.remaining(index) else 0) == 0 }
 }
 
-// Cuts any one of an order's boards. No wood is lost or made up, and the blade never touches a
-// part, whether that was committed before the cut or after it.
-pub fn cut_board(edit chooser: Chooser, board: [Slice]) -> List<Piece> {
+// A part to put back on `line`, straight after the board's slice at index `after`.
+pub data Spoiled { after: Int, line: Int }
+
+// Cuts any one of an order's boards, while any parts are put back. No wood is lost or made up, and
+// the blade never touches a part, whether that was committed before the cut or after it.
+pub fn cut_board(edit chooser: Chooser, board: [Slice], spoiled: [Spoiled]) -> List<Piece> {
   spec saw = old chooser.cutter.saw
   spec lines = old chooser.cutter.lines
 
@@ -77,11 +124,14 @@ pub fn cut_board(edit chooser: Chooser, board: [Slice]) -> List<Piece> {
     }
   }
 
-  // Waste that has to be lifted off by hand never comes before a part, or while one is still
-  // wanted.
+  // Waste that has to be lifted off by hand never comes before a part. Nor does it come while one
+  // is still wanted, unless a part was put back during this board.
   claim if succeeds {
     every at, piece in result {
-      if piece.is_long_waste(saw) { at == result.size - 1 and chooser.is_filled() }
+      if piece.is_long_waste(saw) {
+        at == result.size - 1
+          and (chooser.is_filled() or spoiled.any(part => 0 <= part.after < board.size))
+      }
     }
   }
 
@@ -94,10 +144,16 @@ pub fn cut_board(edit chooser: Chooser, board: [Slice]) -> List<Piece> {
           and seen.end == seen.start + board[i].length
       }
 
+    invariant if chooser.cutter.is_for_rack { spoiled.any(part => 0 <= part.after < board.size) }
     invariant pieces == chooser.cutter.pieces and chooser.cutter.saw == saw
     invariant chooser.cutter.scan.length == board[..at].sum(each => each.length)
 
     pieces.append(chooser.push(slice))
+    for part in spoiled {
+      if part.after == at {
+        chooser.put_back(part.line) catch _ {}
+      }
+    }
   }
 
   pieces.append(chooser.finish())

@@ -5,7 +5,7 @@
 must not panic
 must terminate
 
-import ./cutter { Cutter, Piece, Saw, counts_down, tiles }
+import ./cutter { Cutter, Piece, Saw, counts_down, is_uncut, tiles }
 import ./demand { Demand }
 import ./scan { Seen, has_room, max_position }
 import ./search { Placing, best_plan, have_own_lines, uses }
@@ -22,11 +22,14 @@ pub type BadPutBack = no_such_line | nothing_to_put_back
 
 // Cuts one order from one board after another.
 pub type Chooser { pub readonly cutter: Cutter, search_limit: Size, hurried_plans: Int = 0 }
-  claim not @cutter.has_ended and not @cutter.is_due()
+  claim not @cutter.has_ended and @cutter.is_ready()
   claim every method { @search_limit == old @search_limit }
 
 pub spec fn Chooser.is_between_boards(self) -> Bool {
-  @cutter.scan.length == 0 and @cutter.scan.history.is_empty() and @cutter.pieces.is_empty()
+  @cutter.scan.length == 0
+    and @cutter.scan.history.is_empty()
+    and @cutter.pieces.is_empty()
+    and not @cutter.is_for_rack
 }
 
 // With an order of up to 100 lines, a search that reaches this limit takes about 10 to 30 ms.
@@ -99,6 +102,12 @@ export fn Chooser.push(edit self, slice: Slice) -> List<Piece> fails BadSlice {
     every piece in result { piece.is_in_time(scanned, before.saw) }
   }
 
+  claim if succeeds { not @cutter.is_due() }
+
+  // **The rack.**
+  claim @cutter.is_for_rack == before.is_for_rack
+  claim if succeeds and before.is_for_rack { result.is_empty() }
+
   // **Quantity.**
   claim if succeeds { counts_down(before.lines, result, @cutter.lines) }
 
@@ -162,6 +171,9 @@ export fn Chooser.finish(edit self) -> List<Piece> {
   // **In time.**
   claim every piece in result { piece.is_in_time(before.scan.length, before.saw) }
 
+  // **The rack.**
+  claim if before.is_for_rack { is_uncut(result) }
+
   // **Quantity.**
   claim counts_down(before.lines, result, @cutter.lines)
   claim @is_between_boards() and @cutter.saw == before.saw
@@ -176,6 +188,7 @@ export fn Chooser.finish(edit self) -> List<Piece> {
   spec ended = @cutter
   for at, part in parts {
     invariant @cutter.has_only_added_to(ended)
+    invariant if ended.is_for_rack { @cutter.pieces.size == first_new }
     invariant at == parts.size or @cutter.scan.front <= parts[at].start
     invariant every index, line in @cutter.lines {
       line.remaining == ended.lines[index].remaining - uses(parts[..at], index)
@@ -190,6 +203,7 @@ export fn Chooser.finish(edit self) -> List<Piece> {
 
   // This carries the Cutter's claims over to the caller's pieces, and keeps the proof quick.
   prove @cutter.pieces == before.pieces + rest and @cutter.scan.front == before.scan.length
+  prove @cutter.has_only_added_to(ended) and counts_down(before.lines, rest, @cutter.lines)
   @cutter.next_board()
   rest
 }
@@ -200,6 +214,31 @@ export fn Chooser.finish(edit self) -> List<Piece> {
 // The part may be cut from the board that's running. But if the order was filled, the rest of that
 // board still comes off in one piece, and any parts that are put back wait for the next.
 export fn Chooser.put_back(edit self, index: Int) fails BadPutBack {
+  spec before = old @cutter
+  spec has_line = 0 <= index < before.lines.size
+
+  claim succeeds == (has_line and before.lines[index].remaining < before.lines[index].part.quantity)
+  claim if fails :no_such_line { not has_line }
+  claim if fails :nothing_to_put_back { has_line }
+  claim if fails { identical(self, old self) }
+
+  // **Quantity.**
+  claim @cutter.lines.size == before.lines.size and every at, line in @cutter.lines {
+    line.part == before.lines[at].part
+      and line.remaining
+        == before.lines[at].remaining + if succeeds and at == index { 1 } else { 0 }
+  }
+
+  // **Never moves.**
+  claim @cutter.pieces == before.pieces and identical(@cutter.scan, before.scan)
+  claim @cutter.saw == before.saw
+
+  // **The rack.**
+  claim if succeeds {
+    @cutter.is_for_rack
+      == (before.is_for_rack or (before.scan.length > 0 and (old self).is_filled()))
+  }
+
   line = @cutter.lines.get(index) else fail :no_such_line
   if line.remaining == line.part.quantity { fail :nothing_to_put_back }
 
@@ -219,7 +258,9 @@ export fn Chooser.hurried_plans(self) -> Int { @hurried_plans }
 
 // Plans the wood that's been seen and isn't committed yet.
 fn plan(cutter: Cutter, search_limit: Size, edit hurried_plans: Int) -> List<Placing> {
+  proved require cutter.is_on_time()
   claim can_follow(cutter, result)
+  claim if cutter.is_for_rack { result.is_empty() }
   claim if any index in 0..cutter.lines.size { cutter.can_cut(index) } { not result.is_empty() }
   claim before best_plan(_, _, _, limit) { limit == search_limit }
 

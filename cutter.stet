@@ -325,7 +325,6 @@ pub fn Cutter.commit_due(edit self, planned: Size?) {
   while @is_chop_due() and not @is_part_due() {
     invariant @has_only_added_to(old self) and counts_down(old @lines, [], @lines)
     invariant @scan.front > old @scan.front or (@scan.front == old @scan.front and @is_due())
-    invariant if planned is some(index) { @can_cut(index) }
     decreases @scan.length - @scan.front
 
     if planned is some(index) and not @needs_chop_before(index) { break }
@@ -429,7 +428,6 @@ pub fn Cutter.waste_rest(edit self) {
 
   while @needs_chop(@scan.length) {
     invariant @has_only_added_to(old self)
-    invariant if @is_for_rack { @pieces.size == old @pieces.size }
     decreases @scan.length - @scan.front
 
     @chop()

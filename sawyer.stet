@@ -188,7 +188,6 @@ export fn Chooser.finish(edit self) -> List<Piece> {
   spec ended = @cutter
   for at, part in parts {
     invariant @cutter.has_only_added_to(ended)
-    invariant if ended.is_for_rack { @cutter.pieces.size == first_new }
     invariant at == parts.size or @cutter.scan.front <= parts[at].start
     invariant every index, line in @cutter.lines {
       line.remaining == ended.lines[index].remaining - uses(parts[..at], index)

@@ -42,3 +42,53 @@ distance 3000, the longest slice 10, and the search limit the default. A rail is
    slices, none took over 33 ms. One plan at a limit of 20,000,000 took 1.6 s and 190 MB.
 7. **A search limit of `INT64_MAX`, meant as "no limit", aborts the process** in `sawyer_Chooser_new`.
    The header gives the range, which ends at 2^56. The `sawyer_try_` form reports it instead.
+
+## 2027-01-08, of 9ae7831
+**No bug found.** This second review looked where the one above didn't.
+
+### What was tried
+All of it went through C or C++, against a release that was built as README.md says.
+- 40,000 random jobs, with one thing changed at a time. No piece changed with a line of quantity 0,
+  quantities of `INT64_MAX` in place of 200, jitter in the widths, several defects in a slice, or a
+  new chooser between boards. A board that's seen whole kept its value when it was turned end for
+  end or chopped, and when the order was shuffled or a line was split in two. Another unit of length
+  or of value never changed a board's value, though it can change the plan among ties at its end.
+- 7,200 boards that were built from a known best answer, for orders of 3 to 40 lines. All but 29 gave
+  that value. Those 29 were counted as hurried, and were at most 3.5% short.
+- Failing each allocation in turn, 22,184 in all, with a heap and without. The `sawyer_try_` call
+  always reported it, and every piece before it was right. The chooser was moved after each push.
+- 300,000 boards through one chooser, whose memory stayed level, and a board of 1,000 km, whose pushes
+  didn't slow down. Slices of 0.1 mm with jittering widths and 100 lines took at most 4 ms a call.
+- machine.c under seven sets of compiler flags, including the address and undefined-behavior
+  sanitizers. Each gave machine.txt.
+
+### For the owner to decide
+None of these breaks a stated rule. The saw, the rail and the limit are as in the review above.
+
+1. **A new chooser can't take back a part that the old one cut.** NOTES.md says to change an order by
+   making a new chooser from `remaining`. Order two rails, cut one from a board of 2500, and do that.
+   If that rail is then found chipped, the put-back is refused with `nothing_to_put_back`. The next
+   board fills the order, with one good rail of two. The cure is yet another chooser, with one more.
+2. **A line worth 1, or a short longest waste, can cost a rail.** Order a rail, and a sound 900 worth
+   25. A board of 800 of small knot, 2400 flawless and 400 of rot gives the rail. Add a line for one
+   sound 100 worth 1: at 3100 the 900 is committed from 0, over the rail's start, and the board is
+   worth 26. A longest waste of 200, without that line, does the same at 3200. README.md warns of
+   the second but not the first. On 20,000 random boards with rails, sound slats and supports, a
+   longest waste of 300 cost no rails, and one of 100 cost 1% of them.
+3. **One line of rails can lose one at the default limit, if it has more than two places.** NOTES.md
+   only gives the case of two different rails. The distance is 7000. Order four clear 600 worth
+   100,000, one sound 200 worth 45,000, and four each of sound 200, 215, … 275, each worth its length.
+   The board has four flawless 600s, with 1100, 1300 and 1300 of small knot between them. It gives
+   three of the four and 349,010, and counts a hurried plan. A limit of 20,000,000 gives all four
+   and 448,415, in 44 ms. Of 6,000 such jobs 183 lost one, and each counted a hurried plan.
+4. **After a refused slice, the chooser carries on as if that wood weren't there.** Push 1200
+   flawless, 10 of rot with a width of -1, and 1300 flawless. The rot is refused, and `finish` gives a
+   rail from 0, which on the real board has the rot in it. README.md says to stop the feed, but only
+   warns of wrong positions. Sending that slice again with a width of 0 would keep the board right.
+5. **A margin isn't kept from a width of 0,** which wood.stet says to report where there's no good
+   wood. With a margin of 30, a board of 100 at width 0, 2400 flawless and 100 at width 0 gives a rail
+   that touches both. So a scanner has to report a hole as a split or rot too, to get the margin.
+6. **Each chop can cost a whole search, and the times add up.** Take 100 lines of three 200 to 600 mm
+   parts, priced by length, in micrometers, and a distance of 3.5 m. A board of 2.5 m of rot and 3.5 m
+   flawless takes 22 ms in all with no longest waste, 0.13 s at 300 mm and 2.1 s at 10 mm. No call
+   took over 25 ms, so allowing for the slowest call in `distance` doesn't cover the delay.

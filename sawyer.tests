@@ -1,5 +1,5 @@
 import ./cutter { Cut }
-import ./wood { Defects, max_length }
+import ./wood { Defects, Grade, max_length }
 
 // These are in millimeters.
 const saw = Saw { blade_width: 4, distance: 3000, longest_slice: 10 }
@@ -511,4 +511,52 @@ test "a part that's put back skips the wood that's passed the saw since the last
   var chooser = chooser_waiting_for_rails(Saw { ..saw, longest_waste: 1000 }, 4990)
   chooser.put_back(1)
   expect chooser.feed(10, small_knot) == [cut_waste(996, 2000), cut_part(1, 2004, 2404)]
+}
+
+// Returns a line of parts that are 90 wide.
+fn line_of(quantity: Int, grade: Grade, length: Int, value: Int) -> Part {
+  Part { length, width: 90, grade, value, quantity }
+}
+
+// Returns lines of short parts that are priced by length, which can fill wood in very many ways.
+fn fillers(count: Size) -> List<Part> {
+  List.filled_by(count, size => line_of(4, :sound, 200 + 15 * size, 200 + 15 * size))
+}
+
+// Cuts a board whose stretches are flawless and knotty by turns, and returns the lines of its
+// parts.
+fn Chooser.cut_striped(edit self, stretches: [Int]) -> List<Int> {
+  var pieces = List<Piece>()
+  for at, length in stretches {
+    pieces.append(@feed(length, if at % 2 == 0 { Defects {} } else { small_knot }))
+  }
+
+  parts_in(pieces + @finish()).map(part => part.0)
+}
+
+test "a hurried plan gives two different rails their places" {
+  order = [
+    line_of(1, :clear, 2400, 10_000),
+    line_of(1, :clear, 2300, 9000),
+    line_of(1, :sound, 300, 1500),
+  ] + fillers(8)
+
+  limit = each(0, default_search_limit, 20_000_000)
+  var chooser = Chooser.new(Saw { ..saw, distance: 8000 }, order, limit)
+  lines = chooser.cut_striped([2400, 1200, 2400])
+  value = lines.sum(line => order[line].value)
+  expect lines.has(0) and lines.has(1) and value >= 21_370
+  expect chooser.hurried_plans() == Int(limit < 20_000_000)
+  if limit == 20_000_000 { expect value == 21_465 }
+}
+
+test "a hurried plan gives one line of rails all four of its places" {
+  order = [line_of(4, :clear, 600, 100_000), line_of(1, :sound, 200, 45_000)] + fillers(6)
+  limit = each(0, default_search_limit, 20_000_000)
+  var chooser = Chooser.new(Saw { ..saw, distance: 7000 }, order, limit)
+  lines = chooser.cut_striped([600, 1100, 600, 1300, 600, 1300, 600])
+  value = lines.sum(line => order[line].value)
+  expect lines.count(line => line == 0) == 4 and value >= 448_335
+  expect chooser.hurried_plans() == Int(limit < 20_000_000)
+  if limit == 20_000_000 { expect value == 448_415 }
 }

@@ -87,6 +87,28 @@ fn Model.most_beginning_with(self, index: Int, start: Int, left: [Int], edit kno
   part.value + @most_value(start + part.length + @saw.blade_width, fewer, edit known)
 }
 
+// Returns what the simple plan is worth. It takes the lines by value, highest first and equal ones
+// as they're listed, and puts each wanted part at the first place that's still free for it.
+fn Model.simple_value(self) -> Int {
+  // The units that a part, or the blade just after it, has taken.
+  var is_taken = List.filled(@units.size + @saw.blade_width, false), total = 0
+  for index in List.filled_by(@order.size, index => index).sorted_by(each => -@order[each].value) {
+    part = @order[index]
+    var left = @left[index]
+    for start in @front..@units.size {
+      if left == 0 or not @fits(part, start) or @is_too_late(part, start) { continue }
+
+      end = start + part.length + @saw.blade_width
+      if is_taken[start..end].has(true) { continue }
+      for edit unit in is_taken[start..end] { unit = true }
+      left -= 1
+      total += part.value
+    }
+  }
+
+  total
+}
+
 // Returns the order line and the start of the part that a plan has to begin with, by the rule for
 // ties.
 fn Model.first_part(self, edit known: Known) -> (Int, Int)? {
@@ -139,6 +161,9 @@ fn Model.commit(edit self, pieces: [Piece], has_ended: Bool, hurried_plans: Int)
   var known: Known = Map()
   var possible = if pieces.is_empty() { 0 } else { @most_value(@front, @left, edit known) }
   var begins_plan = true
+
+  // What the rest of the current plan has to be worth, for it to match the simple plan.
+  var owed = if pieces.is_empty() { 0 } else { @simple_value() }
   for at, piece in pieces {
     is_before_part = pieces.get(at + 1) is some(next) and next.kind is :part(_)
     is_chop = piece.kind is :waste and piece.cut is not none and not is_before_part
@@ -183,8 +208,16 @@ fn Model.commit(edit self, pieces: [Piece], has_ended: Bool, hurried_plans: Int)
       expect piece.length == part.length and @fits(part, piece.start) and @left[index] > 0
       @left[index] -= 1
       possible -= part.value
+      owed -= part.value
     }
+
+    // Whatever the limit, what's been committed leaves room for that. A push only shows a plan's
+    // first part, but a board's end shows it all.
+    if is_hurried { expect @most_value(@front, @left, edit known) >= owed }
+    if piece.kind is :part(_) and not has_ended { owed = @simple_value() }
   }
+
+  if has_ended { expect owed <= 0 }
 
   expect has_ended or not @is_due()
 
@@ -364,4 +397,10 @@ test "3,000 jobs keep the rules with the settings mixed" {
 test "3,000 jobs keep the rules while parts are put back" {
   seed = u64(each(0..3000))
   expect run_random_job(seed, 1 << 56, has_settings: seed % 2 == 1, has_put_backs: true) == 0
+}
+
+// Few plans of such small jobs are hurried, and fewer still are poor, so these too are many.
+test "3,000 jobs in a hurry all do as well as the simple plan" {
+  seed = u64(each(0..3000))
+  _ = run_random_job(seed, 0, has_settings: seed % 2 == 1, has_put_backs: seed % 3 == 0)
 }

@@ -24,6 +24,8 @@
 11. What remains of a line is always its quantity, less the parts committed, plus those put back.
     It's never below 0 or above the quantity.
 12. A refused call changes nothing.
+13. No plan is worth less than the simple plan for the same wood, whatever the search limit. Nor is
+    all that a board's end commits. README.md says what the simple plan is.
 
 A chop is a cut, so rules 2, 3 and 5 cover it too.
 
@@ -63,9 +65,10 @@ A chop is a cut, so rules 2, 3 and 5 cover it too.
 - Of equally valuable plans, the one whose first part begins soonest is used, then the one whose
   first part is worth most for its length, counting the cut after it but not its margin, and then the
   one whose first part comes earliest in the order.
-- A search that reaches the caller's limit uses the best plan found by then, and is counted. Such a
-  plan can lose a rail. If two different rails each need one of a board's two clear stretches, a
-  short, valuable part may take the first. That has cost a board a quarter of its value.
+- A search that reaches the caller's limit uses the better of the simple plan and the best that it
+  has found, by the same rule for ties. It's counted either way.
+- One plan serves a push for a part and the chops before it. It's held to the simple plan for the
+  wood as it was before those chops.
 - The limit is for each plan, so a push that commits many parts can take many times as long.
 
 ### Cuts

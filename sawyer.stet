@@ -36,7 +36,8 @@ pub spec fn Chooser.is_between_boards(self) -> Bool {
 export const default_search_limit = 200_000
 
 // `search_limit` is how many placings of a part one plan may try before it settles for the best so
-// far. The board doesn't wait, and a few orders would take seconds to search in full.
+// far, or the simple plan if that's better. The board doesn't wait, and a few orders would take
+// seconds to search in full.
 export fn Chooser.new(saw: Saw, order: [Part], search_limit: Size = default_search_limit) -> Chooser
     fails PartTooLong {
   claim fails == order.any(part => part.length > saw.longest_with(part.margin))
@@ -251,8 +252,8 @@ export fn Chooser.remaining(self, index: Int) -> Quantity? { @cutter.lines.get(i
 // Returns whether every part that was ordered, or put back, has been committed.
 export fn Chooser.is_filled(self) -> Bool { @cutter.is_filled() }
 
-// Returns how many plans have reached the search limit. They keep every rule, but may not have been
-// the most valuable.
+// Returns how many plans have reached the search limit. They keep every rule, and are worth at
+// least as much as the simple plan, but may not have been the most valuable.
 export fn Chooser.hurried_plans(self) -> Int { @hurried_plans }
 
 // Plans the wood that's been seen and isn't committed yet.

@@ -158,8 +158,9 @@ test "a plan that reaches the search limit is counted" {
   expect parts_in(patient.feed(2400) + patient.finish()) == [(1, 0)]
   expect patient.hurried_plans() == 0
 
+  // The simple plan has the rail, and is counted all the same.
   var hurried = Chooser.new(saw, order, search_limit: 0)
-  expect parts_in(hurried.feed(2400) + hurried.finish()) == [(0, 0), (2, 1004)]
+  expect parts_in(hurried.feed(2400) + hurried.finish()) == [(1, 0)]
   expect hurried.hurried_plans() == 1
 }
 
@@ -559,4 +560,27 @@ test "a hurried plan gives one line of rails all four of its places" {
   expect lines.count(line => line == 0) == 4 and value >= 448_335
   expect chooser.hurried_plans() == Int(limit < 20_000_000)
   if limit == 20_000_000 { expect value == 448_415 }
+}
+
+test "a hurried push keeps the rails' places too" {
+  order = [line_of(4, :clear, 600, 100_000), line_of(1, :sound, 200, 45_000)] + fillers(6)
+  var chooser = Chooser.new(Saw { ..saw, distance: 5900 }, order, each(0, default_search_limit))
+  expect chooser.cut_striped([600, 1100, 600, 1300, 600, 1300, 600, 900]).count(line => line == 0)
+    == 4
+  expect chooser.hurried_plans() > 0
+}
+
+// README.md gives this board.
+test "a hurried plan can still lose a rail, to a short part that's worth more" {
+  order = [
+    line_of(1, :clear, 2400, 10_000),
+    line_of(1, :clear, 2300, 9000),
+    line_of(1, :sound, 300, 11_000),
+  ] + fillers(8)
+
+  limit = each(default_search_limit, 20_000_000)
+  var chooser = Chooser.new(Saw { ..saw, distance: 8000 }, order, limit)
+  value = chooser.cut_striped([2400, 1200, 2400]).sum(line => order[line].value)
+  expect (value, chooser.hurried_plans())
+    == if limit == 20_000_000 { (30_965, 0) } else { (24_240, 1) }
 }

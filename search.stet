@@ -8,6 +8,7 @@ part proofs/search
 
 import ./ceiling { Ceiling }
 import ./demand { Demand, End, max_reach }
+import ./simple { simple_plan }
 import ./wood { max_value }
 
 // One part of an order line. With its cut, it takes the wood from `start` up to `end`.
@@ -15,7 +16,7 @@ pub data Placing { line: Size, start: Int, end: Int }
 
 // The parts are in order along the board. A plan `is_hurried` if the search reached its limit, so
 // that there may be a better one.
-pub data Plan { parts: List<Placing>, value: Int, is_hurried: Bool }
+pub data Plan { parts: List<Placing>, value: Int, is_hurried: Bool = false }
 
 // Whether each part lies where it can, after the one before it, and is still wanted by then.
 pub spec fn can_be_cut(parts: [Placing], demands: [Demand]) -> Bool {
@@ -45,7 +46,7 @@ pub spec fn have_own_lines(demands: [Demand]) -> Bool {
 // without this a rail could be put off behind one support after another.
 //
 // Once it has a plan and has tried `limit` placings of a part, it returns the best that it has
-// found.
+// found, or the simple plan if that's better.
 pub fn best_plan(
   take demands: List<Demand>,
   start: Int,
@@ -65,6 +66,13 @@ pub fn best_plan(
 
   var search = Search.new(demands, end)
   is_complete = search.run(start, limit)
+
+  // A search that's complete can't be beaten, so only a hurried one pays for the simple plan.
+  if not is_complete {
+    simple = simple_plan(search.demands, end)
+    if search.is_beaten_by(simple) { return Plan { ..simple, is_hurried: true } }
+  }
+
   Plan { parts: search.best_parts(), value: search.best.value, is_hurried: not is_complete }
 }
 
@@ -172,6 +180,13 @@ fn Search.run(edit self, start: Int, limit: Int) -> Bool {
   }
 
   true
+}
+
+fn Search.is_beaten_by(self, plan: Plan) -> Bool {
+  first = plan.parts.first() else return false
+  first_demand = @demands.find_where(demand => demand.line == first.line)
+    else panic("the plan is for these demands")
+  Score { value: plan.value, first_start: first.start, first_demand }.beats(@best)
 }
 
 fn Search.best_parts(self) -> List<Placing> {

@@ -105,6 +105,25 @@ test "a plan fits, and is worth as much as any other" (seed: u64) {
   expect plan.value == most_value(demands, edit left, 0)
 }
 
+// Returns what plans are compared by, so that the better has the higher rank.
+fn rank(parts: [Placing], demands: [Demand]) -> (Int, Int, F64, Int) {
+  first = parts.first() else return (0, 0, 0.0, 0)
+  density = F64(demands[first.line].value) / F64(demands[first.line].span)
+  (parts.sum(part => demands[part.line].value), -first.start, density, -first.line)
+}
+
+test "a hurried plan is the better of the search's and the simple plan, by the rule for ties" {
+  demands = random_demands(u64(each(0..3000)))
+  var search = Search.new(demands, board_end)
+  is_complete = search.run(0, 0)
+  found = search.best_parts()
+  simple = simple_plan(demands, board_end).parts
+
+  plan = best_plan(demands, 0, board_end, limit: 0)
+  expect plan.parts == if rank(simple, demands) > rank(found, demands) { simple } else { found }
+  expect worth(plan, demands) == plan.value and plan.is_hurried == not is_complete
+}
+
 const scale = 100_003
 
 fn in_fine_unit(demands: [Demand]) -> List<Demand> {

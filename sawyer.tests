@@ -584,3 +584,29 @@ test "a hurried plan can still lose a rail, to a short part that's worth more" {
   expect (value, chooser.hurried_plans())
     == if limit == 20_000_000 { (30_965, 0) } else { (24_240, 1) }
 }
+
+const two_supports = Part { ..support, quantity: 2 }
+
+// Returns a support from 0, 404 and 808 for each of these lines, and the rest of a board of 1300.
+fn supports_for(first: Size, second: Size, third: Size) -> List<Piece> {
+  [
+    cut_part(first, 0, 400),
+    cut_part(second, 404, 804),
+    cut_part(third, 808, 1208),
+    end_waste(1212, 88),
+  ]
+}
+
+test "alike lines are cut in turn at a board's end, and after a part is put back" {
+  var chooser = Chooser.new(saw, List.filled(3, two_supports), each(default_search_limit, 0))
+  expect chooser.feed(1300) + chooser.finish() == supports_for(0, 0, 1)
+  chooser.put_back(0)
+  expect chooser.feed(1300) + chooser.finish() == supports_for(0, 1, 2)
+  expect [0, 1, 2].map(index => chooser.remaining(index)) == [0, 0, 1]
+}
+
+test "lines that differ in value aren't alike" {
+  var chooser = Chooser.new(saw, [two_supports, Part { ..two_supports, value: 9 }])
+  expect chooser.feed(900) + chooser.finish()
+    == [cut_part(1, 0, 400), cut_part(1, 404, 804), end_waste(808, 92)]
+}

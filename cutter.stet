@@ -2,7 +2,7 @@
 // part itself, so the library's safety doesn't depend on the search that chooses it.
 
 import ./scan { Position, Scan, Seen, Start, Stretch, has_room, max_position }
-import ./wood { Length, Part, Quantity, Setting, Slice, grade_of }
+import ./wood { Length, Part, Quantity, Setting, Slice, are_alike, grade_of }
 
 pub data Saw {
   blade_width: Length,
@@ -205,6 +205,26 @@ pub spec fn counts_down(before: [Line], pieces: [Piece], after: [Line]) -> Bool 
 
 pub spec fn count_of(index: Int, pieces: [Piece]) -> Int {
   pieces.count(piece => piece.kind is :part(each) and each == index)
+}
+
+// Whether no part among `pieces` was committed while an earlier alike line still wanted one. `after`
+// is the order once they all have been.
+pub spec fn are_in_turn(pieces: [Piece], after: [Line]) -> Bool {
+  every at, piece in pieces {
+    every earlier, line in after {
+      if piece.waits_for(earlier, after) {
+        line.remaining == 0 and every later in at..pieces.size { not pieces[later].is_for(earlier) }
+      }
+    }
+  }
+}
+
+spec fn Piece.is_for(self, index: Int) -> Bool { @kind is :part(each) and each == index }
+
+// Whether the piece is a part for a line that's alike to the one at `earlier`, and listed after it.
+spec fn Piece.waits_for(self, earlier: Int, lines: [Line]) -> Bool {
+  :part(index) = @kind else return false
+  0 <= earlier < index < lines.size and are_alike(lines[earlier].part, lines[index].part)
 }
 
 pub fn Cutter.new(saw: Saw, parts: [Part]) -> Cutter {

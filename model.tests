@@ -145,6 +145,17 @@ fn Model.is_part_due(self) -> Bool {
   false
 }
 
+// Returns whether an earlier line, which differs in nothing but quantity, still wants a part.
+fn Model.is_out_of_turn(self, index: Int) -> Bool {
+  for earlier, part in @order[..index] {
+    if @left[earlier] > 0 and Part { ..@order[index], quantity: part.quantity } == part {
+      return true
+    }
+  }
+
+  false
+}
+
 fn Model.is_chopping(self) -> Bool { @saw.longest_waste > 0 and @left.any(left => left > 0) }
 
 fn Model.is_due(self) -> Bool {
@@ -206,6 +217,7 @@ fn Model.commit(edit self, pieces: [Piece], has_ended: Bool, hurried_plans: Int)
     if piece.kind is :part(index) {
       part = @order[index]
       expect piece.length == part.length and @fits(part, piece.start) and @left[index] > 0
+      expect not @is_out_of_turn(index)
       @left[index] -= 1
       possible -= part.value
       owed -= part.value
@@ -272,6 +284,20 @@ fn random_part(edit rng: random.Rng, longest: Int) -> Part {
   }
 }
 
+// Returns another job's line for the same part, or now and then for one that's only nearly the
+// same.
+fn random_twin(edit rng: random.Rng, part: Part) -> Part {
+  twin = Part { ..part, quantity: rng.below(4) }
+  match rng.below(15) {
+    0 => Part { ..twin, length: max(part.length - 1, 1) }
+    1 => Part { ..twin, width: 1 + rng.below(3) }
+    2 => Part { ..twin, grade: Grade.all[rng.below(3)] }
+    3 => Part { ..twin, value: part.value + 1 }
+    4 => Part { ..twin, margin: part.margin / 2 }
+    else => twin
+  }
+}
+
 fn random_slice(edit rng: random.Rng, saw: Saw, rarity: Int) -> Slice {
   Slice {
     length: 1 + rng.below(saw.longest_slice),
@@ -304,6 +330,7 @@ fn run_random_job(
   search_limit: Size,
   has_settings: Bool,
   has_put_backs: Bool = false,
+  twins: Size = 0,
 ) -> Int {
   var rng = random.new(seed)
   blade_width = 1 + rng.below(3)
@@ -329,6 +356,11 @@ fn run_random_job(
       ..part,
       margin: random_setting(edit rng, has_settings, min(longest_margin, 12)),
     })
+  }
+
+  for _ in 0..twins {
+    twin = random_twin(edit rng, order[rng.below(order.size)])
+    order.insert(rng.below(order.size + 1), twin)
   }
 
   var chooser = Chooser.new(saw, order, search_limit)
@@ -403,4 +435,18 @@ test "3,000 jobs keep the rules while parts are put back" {
 test "3,000 jobs in a hurry all do as well as the simple plan" {
   seed = u64(each(0..3000))
   _ = run_random_job(seed, 0, has_settings: seed % 2 == 1, has_put_backs: seed % 3 == 0)
+}
+
+test "1,000 jobs with alike lines cut them in turn, in a hurry or not" {
+  seed = u64(each(0..1000))
+  is_patient = each(true, false)
+  hurried_plans = run_random_job(
+    seed,
+    if is_patient { 1 << 56 } else { 0 },
+    has_settings: seed % 2 == 1,
+    has_put_backs: seed % 3 > 0,
+    twins: 2,
+  )
+
+  if is_patient { expect hurried_plans == 0 }
 }

@@ -5,7 +5,7 @@
 must not panic
 must terminate
 
-import ./cutter { Cutter, Piece, Saw, counts_down, is_uncut, tiles }
+import ./cutter { Cutter, Piece, Saw, are_in_turn, counts_down, is_uncut, tiles }
 import ./demand { Demand }
 import ./scan { Seen, has_room, max_position }
 import ./search { Placing, best_plan, have_own_lines, uses }
@@ -112,6 +112,9 @@ export fn Chooser.push(edit self, slice: Slice) -> List<Piece> fails BadSlice {
   // **Quantity.**
   claim if succeeds { counts_down(before.lines, result, @cutter.lines) }
 
+  // **In turn.**
+  claim if succeeds { are_in_turn(result, @cutter.lines) }
+
   // **The caller's limit.**
   claim before plan(_, limit, _) { limit == old @search_limit }
 
@@ -178,6 +181,9 @@ export fn Chooser.finish(edit self) -> List<Piece> {
   // **Quantity.**
   claim counts_down(before.lines, result, @cutter.lines)
   claim @is_between_boards() and @cutter.saw == before.saw
+
+  // **In turn.**
+  claim are_in_turn(result, @cutter.lines)
 
   // **The caller's limit.**
   claim before plan(_, limit, _) { limit == old @search_limit }

@@ -63,6 +63,15 @@ pub fn Part.margin_from(self, grade: Grade) -> Setting {
   if Int(grade) > Int(@grade) { @margin } else { 0 }
 }
 
+// Whether two lines of an order differ in nothing but quantity.
+pub spec fn are_alike(a: Part, b: Part) -> Bool {
+  a.length == b.length
+    and a.width == b.width
+    and a.grade == b.grade
+    and a.value == b.value
+    and a.margin == b.margin
+}
+
 // Whether the part would be spoiled by including this slice. The claims use it in place of the
 // grading above, so that a slip in one doesn't change the other.
 pub spec fn spoils(slice: Slice, part: Part) -> Bool {

@@ -26,6 +26,8 @@
 12. A refused call changes nothing.
 13. No plan is worth less than the simple plan for the same wood, whatever the search limit. Nor is
     all that a board's end commits. README.md says what the simple plan is.
+14. No part is committed for a line while an earlier alike line still wants one. Lines are alike if
+    they differ in nothing but quantity.
 
 A chop is a cut, so rules 2, 3 and 5 cover it too.
 
@@ -65,6 +67,8 @@ A chop is a cut, so rules 2, 3 and 5 cover it too.
 - Of equally valuable plans, the one whose first part begins soonest is used, then the one whose
   first part is worth most for its length, counting the cut after it but not its margin, and then the
   one whose first part comes earliest in the order.
+- Alike lines are planned as separate lines, in the simple plan too. Each part then goes to the
+  earliest of them that still wants one, as it's committed.
 - A search that reaches the caller's limit uses the better of the simple plan and the best that it
   has found, by the same rule for ties. It's counted either way.
 - One plan serves a push for a part and the chops before it. It's held to the simple plan for the

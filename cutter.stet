@@ -207,8 +207,8 @@ pub spec fn count_of(index: Int, pieces: [Piece]) -> Int {
   pieces.count(piece => piece.kind is :part(each) and each == index)
 }
 
-// Whether no part among `pieces` was committed while an earlier alike line still wanted one. `after`
-// is the order once they all have been.
+// Whether no part among `pieces` was committed while an earlier alike line still wanted one.
+// `after` is the order once they all have been.
 pub spec fn are_in_turn(pieces: [Piece], after: [Line]) -> Bool {
   every at, piece in pieces {
     every earlier, line in after {
@@ -351,7 +351,15 @@ pub fn Cutter.commit_due(edit self, planned: Size?) {
     @chop()
   }
 
-  if planned is some(index) and @is_due() { @cut(index) }
+  if planned is some(index) and @is_due() { @cut(@line_in_turn(index)) }
+}
+
+// Returns the line that gets a part which was planned for this one. It's the earliest alike line
+// that still wants one. A plan is worth the same either way, so the search needn't know.
+pub fn Cutter.line_in_turn(self, planned: Size) -> Size {
+  part = @lines[planned].part
+  @lines.find_where(line => line.remaining > 0 and line.part.is_like(part))
+    else panic("a plan has no more of a part than its alike lines want")
 }
 
 fn Cutter.needs_chop_before(self, index: Size) -> Bool {

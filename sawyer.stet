@@ -200,7 +200,7 @@ export fn Chooser.finish(edit self) -> List<Piece> {
       line.remaining == ended.lines[index].remaining - uses(parts[..at], index)
     }
 
-    @cutter.cut(part.line)
+    @cutter.cut(@cutter.line_in_turn(part.line))
   }
 
   @cutter.waste_rest()

@@ -63,6 +63,11 @@ pub fn Part.margin_from(self, grade: Grade) -> Setting {
   if Int(grade) > Int(@grade) { @margin } else { 0 }
 }
 
+// Returns whether this line of an order differs from the other in nothing but quantity.
+pub fn Part.is_like(self, other: Part) -> Bool {
+  Part { ..self, quantity: other.quantity } == other
+}
+
 // Whether two lines of an order differ in nothing but quantity.
 pub spec fn are_alike(a: Part, b: Part) -> Bool {
   a.length == b.length

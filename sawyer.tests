@@ -610,3 +610,38 @@ test "lines that differ in value aren't alike" {
   expect chooser.feed(900) + chooser.finish()
     == [cut_part(1, 0, 400), cut_part(1, 404, 804), end_waste(808, 92)]
 }
+
+// This is in micrometers.
+test "rot is chopped as it falls due, with no search to hurry" {
+  fine_saw = Saw {
+    blade_width: 4000,
+    distance: 3_500_000,
+    longest_slice: 10_000,
+    longest_waste: 10_000,
+  }
+
+  order = List.filled_by(100, line => {
+    length = 200_000 + 4001 * line
+    Part { length, width: 90_000, grade: :sound, value: length, quantity: 3 }
+  })
+
+  var chooser = Chooser.new(fine_saw, order), pieces = List<Piece>()
+  for start in 0..6_000_000 by 10_000 {
+    defects = if start < 2_500_000 { rot } else { Defects {} }
+    for piece in chooser.push(Slice { length: 10_000, width: 150_000, defects }) {
+      // Each chop comes from the last push that's in time for it.
+      if pieces.size < 178 { expect start == piece.start / 10_000 * 10_000 + 3_500_000 }
+      pieces.push(piece)
+    }
+  }
+
+  pieces.append(chooser.finish())
+  expect pieces[..178]
+    == List.filled_by(178, at => cut_waste(10_000, 10_000 + 14_000 * at, kerf: 4000))
+  expect pieces[178] == cut_waste(4000, 2_496_000, kerf: 4000)
+
+  parts = parts_in(pieces)
+  expect parts.size == 6 and parts[0].1 == 2_500_000
+  expect parts.sum(part => order[part.0].value) == 3_476_569
+  expect chooser.hurried_plans() == 0
+}

@@ -287,6 +287,17 @@ fn Cutter.deadline(self) -> Int { @scan.length + @saw.longest_slice - @saw.dista
 
 fn Cutter.is_chop_due(self) -> Bool { @needs_chop(@deadline()) }
 
+// Whether the next thing due is a chop that every plan would make, because no wanted part could begin
+// until after it.
+pub spec fn Cutter.is_chop_certain(self) -> Bool {
+  after_chop = @scan.front + @saw.longest_waste + @saw.blade_width
+  @is_chop_due() and not @is_part_due() and every line in @lines {
+    line.remaining == 0 or every start in @saw.usable_start(@scan.front)..after_chop {
+      not has_room(@scan.history, line.part, start) or @is_too_late(line.part, start)
+    }
+  }
+}
+
 // Returns whether waste from what's committed up to `end` would have to be chopped.
 fn Cutter.needs_chop(self, end: Int) -> Bool {
   @saw.longest_waste > 0

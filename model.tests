@@ -163,11 +163,27 @@ fn Model.is_due(self) -> Bool {
   @is_part_due() or (@is_chopping() and behind_scanner + @saw.longest_slice > @saw.distance)
 }
 
+// Returns whether a wanted part could begin before `end`, if the wood that's to come is perfect.
+fn Model.could_begin_before(self, end: Int) -> Bool {
+  for index, part in @order {
+    for start in @front..end {
+      if @left[index] > 0 and @suits(part, start) and not @is_too_late(part, start) { return true }
+    }
+  }
+
+  false
+}
+
 // Checks the pieces that one call committed.
 fn Model.commit(edit self, pieces: [Piece], has_ended: Bool, hurried_plans: Int) {
   @has_ended = has_ended
   is_hurried = hurried_plans > @hurried_plans
   @hurried_plans = hurried_plans
+
+  // Chops that every plan would make never count as a hurried plan.
+  if is_hurried and next_part(pieces) is none {
+    expect @could_begin_before(@front + pieces.size * (@saw.longest_waste + @saw.blade_width))
+  }
 
   var known: Known = Map()
   var possible = if pieces.is_empty() { 0 } else { @most_value(@front, @left, edit known) }

@@ -265,6 +265,9 @@ export fn Chooser.hurried_plans(self) -> Int { @hurried_plans }
 // Plans the wood that's been seen and isn't committed yet.
 fn plan(cutter: Cutter, search_limit: Size, edit hurried_plans: Int) -> List<Placing> {
   proved require cutter.is_on_time()
+
+  // **No needless search.** The board is moving, and the answer would make no difference.
+  proved require cutter.has_ended or not cutter.is_chop_certain()
   claim can_follow(cutter, result)
   claim if cutter.is_for_rack { result.is_empty() }
   claim if any index in 0..cutter.lines.size { cutter.can_cut(index) } { not result.is_empty() }

@@ -90,3 +90,5 @@ A chop is a cut, so rules 2, 3 and 5 cover it too.
   beyond what's committed. If no part is due, the best plan decides. If the waste before its first
   part needs no chop, that part is committed. Otherwise, or if nothing fits, that one chop is. This
   repeats while anything is due.
+- A chop that every plan would make, because no wanted part could begin until after it, is made with
+  no search, and never counts as a hurried plan.

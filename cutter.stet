@@ -282,13 +282,19 @@ pub fn Cutter.is_filled(self) -> Bool { @lines.all(line => line.remaining == 0) 
 // Returns whether something has to be committed before the next slice.
 pub fn Cutter.is_due(self) -> Bool { @is_part_due() or @is_chop_due() }
 
+// Returns whether a plan could change what's due, because a wanted part could begin in that wood or
+// just after its last cut. If not, it's all chops that every plan would make.
+pub fn Cutter.needs_plan(self) -> Bool {
+  @lines.any(line => line.remaining > 0 and line.start - @saw.blade_width < @deadline())
+}
+
 // One more slice could carry any place before this past the saw.
 fn Cutter.deadline(self) -> Int { @scan.length + @saw.longest_slice - @saw.distance }
 
 fn Cutter.is_chop_due(self) -> Bool { @needs_chop(@deadline()) }
 
-// Whether the next thing due is a chop that every plan would make, because no wanted part could begin
-// until after it.
+// Whether the next thing due is a chop that every plan would make, because no wanted part could
+// begin until after it.
 pub spec fn Cutter.is_chop_certain(self) -> Bool {
   after_chop = @scan.front + @saw.longest_waste + @saw.blade_width
   @is_chop_due() and not @is_part_due() and every line in @lines {
@@ -341,16 +347,11 @@ pub fn Cutter.can_cut(self, index: Size) -> Bool {
 }
 
 // Commits what's due, up to and including the best plan's first part. `planned` is that part's
-// line, or none if nothing fits. A chop in front of that part leaves the plan the best, so one plan
-// serves for them all.
+// line, or none if no plan is needed. A chop in front of that part leaves the plan the best, so one
+// plan serves for them all.
 pub fn Cutter.commit_due(edit self, planned: Size?) {
   proved require @is_due() and @is_on_time()
-  proved require if planned is some(index) {
-    @can_cut(index)
-  } else {
-    every index in 0..@lines.size { not @can_cut(index) }
-  }
-
+  proved require if planned is some(index) { @can_cut(index) } else { not @needs_plan() }
   claim @has_only_added_to(old self) and @scan.front > old @scan.front
 
   while @is_chop_due() and not @is_part_due() {

@@ -139,8 +139,13 @@ export fn Chooser.push(edit self, slice: Slice) -> List<Piece> fails BadSlice {
     invariant @cutter.has_only_added_to(scanned_in)
     decreases @cutter.scan.length - @cutter.scan.front
 
-    parts = plan(@cutter, @search_limit, edit @hurried_plans)
-    @cutter.commit_due(parts.first()?.line)
+    planned = if @cutter.needs_plan() {
+      plan(@cutter, @search_limit, edit @hurried_plans).first()?.line
+    } else {
+      none
+    }
+
+    @cutter.commit_due(planned)
   }
 
   copy @cutter.pieces[first_new..]

@@ -240,7 +240,38 @@ static void run_awkward_board(const char *name, void make(Job *)) {
   printf("%-28s slowest call %6.2f ms\n", name, job.slowest_ms);
 }
 
+// Cuts 2.5 m of rot and 3.5 m of flawless wood, for an order that's hard to search, and returns the
+// time that it took.
+static double time_rotten_board(int64_t longest_waste) {
+  static const Load load = {.lines = 100, .units_per_mm = 10000};  // Its slices are 10 mm long.
+  static Job job;
+  job = (Job){.load = &load, .saw = {.blade_width = 4000, .distance = 3500000, .longest_slice = 10000}};
+  job.saw.longest_waste = longest_waste;
+  for (int i = 0; i < load.lines; i++) {
+    int64_t length = 200000 + 4001 * i;
+    job.order[i] = (sawyer_Part){.length = length, .width = 90000, .grade = sawyer_Grade_sound, .value = length, .quantity = 3};
+    job.left[i] = 3;
+  }
+  for (int i = 0; i < 600; i++) job.slices[i] = (sawyer_Slice){.length = 10000, .width = 150000, .defects = {.rot = i < 250}};
+
+  sawyer_PartSlice order = {job.order, (size_t)load.lines};
+  sawyer_ChooserOrPartTooLong made = sawyer_Chooser_new(&job.saw, order, sawyer_default_search_limit);
+  EXPECT(made.kind == sawyer_ChooserOrPartTooLong_ok);
+  run_board(&job, &made.ok, 600);
+  EXPECT(sawyer_Chooser_hurried_plans(&made.ok) == 0);
+  sawyer_drop_Chooser(&made.ok);
+  return job.total_ms;
+}
+
+// A search for each chop would take about a second. The 50 ms allows for a coarse clock.
+static void compare_chopping(void) {
+  double whole_ms = time_rotten_board(0), chopped_ms = time_rotten_board(10000);
+  printf("%-28s %6.2f ms, and %.2f ms with no chops\n", "2.5 m of rot, in 178 chops", chopped_ms, whole_ms);
+  EXPECT(chopped_ms < 2 * whole_ms + 50);
+}
+
 int main(void) {
   for (size_t i = 0; i < sizeof loads / sizeof *loads; i++) run_load(&loads[i]);
   run_awkward_board("1,000 lines, rival rails", make_rival_rails);
+  compare_chopping();
 }

@@ -1,6 +1,8 @@
 // Commits cuts, and counts down the order. It's told which part to cut next, and it places that
 // part itself, so the library's safety doesn't depend on the search that chooses it.
 
+part proofs/cutter
+
 import ./scan { Position, Scan, Seen, Start, Stretch, has_room, max_position }
 import ./wood { Length, Part, Quantity, Setting, Slice, are_alike, grade_of }
 
@@ -187,6 +189,7 @@ pub spec fn Cutter.has_only_added_to(self, before: Cutter) -> Bool {
     and @scan.history == before.scan.history
     and (every piece in added { piece.is_in_time(@scan.length, @saw) })
     and counts_down(before.lines, added, @lines)
+    and are_in_turn(added, @lines)
 }
 
 // Whether the piece's cut has yet to pass the saw, once `scanned` of the board has been seen.
@@ -210,6 +213,8 @@ pub spec fn count_of(index: Int, pieces: [Piece]) -> Int {
 // Whether no part among `pieces` was committed while an earlier alike line still wanted one.
 // `after` is the order once they all have been.
 pub spec fn are_in_turn(pieces: [Piece], after: [Line]) -> Bool {
+  opaque
+
   every at, piece in pieces {
     every earlier, line in after {
       if piece.waits_for(earlier, after) {
@@ -369,9 +374,26 @@ pub fn Cutter.commit_due(edit self, planned: Size?) {
 // Returns the line that gets a part which was planned for this one. It's the earliest alike line
 // that still wants one. A plan is worth the same either way, so the search needn't know.
 pub fn Cutter.line_in_turn(self, planned: Size) -> Size {
+  proved require planned < @lines.size and wanted(@lines, @lines[planned].part) > 0
+  claim @is_in_turn(result) and are_alike(@lines[result].part, @lines[planned].part)
+  claim if @is_on_time() and @can_cut(planned) { @can_cut(result) }
+
   part = @lines[planned].part
   @lines.find_where(line => line.remaining > 0 and line.part.is_like(part))
     else panic("a plan has no more of a part than its alike lines want")
+}
+
+// Whether the line wants a part, and no earlier alike line does.
+pub spec fn Cutter.is_in_turn(self, index: Int) -> Bool {
+  line = @lines.get(index) else return false
+  line.remaining > 0 and every earlier in 0..index {
+    @lines[earlier].remaining == 0 or not are_alike(@lines[earlier].part, line.part)
+  }
+}
+
+// How many of this part are wanted, by all the lines that are alike.
+pub spec fn wanted(lines: [Line], part: Part) -> Int {
+  lines.sum(line => if are_alike(line.part, part) { line.remaining } else { 0 })
 }
 
 fn Cutter.needs_chop_before(self, index: Size) -> Bool {
@@ -383,7 +405,7 @@ fn Cutter.needs_chop_before(self, index: Size) -> Bool {
 // Commits one part of this line at the first place that it fits, along with any waste before it.
 pub fn Cutter.cut(edit self, index: Size) {
   require @can_cut(index)
-  proved require @can_cut(index) and @is_on_time()
+  proved require @can_cut(index) and @is_on_time() and @is_in_turn(index)
   claim @has_only_added_to(old self)
   claim old @scan.front
     < @scan.front
@@ -405,6 +427,7 @@ pub fn Cutter.cut(edit self, index: Size) {
 
 fn Cutter.cut_without_chops(edit self, index: Size) {
   proved require @can_cut(index) and @is_on_time() and not @needs_chop_before(index)
+  proved require @is_in_turn(index)
   claim @has_only_added_to(old self)
   claim old @scan.front
     < @scan.front

@@ -2,7 +2,7 @@
 
 import ./cutter { Line, Piece, Saw, count_of, counts_down, tiles }
 import ./sawyer { Chooser }
-import ./wood { Part, Slice, forbids, spoils }
+import ./wood { Part, Slice, are_alike, forbids, spoils }
 
 // Cuts an order from any number of boards, with nothing put back. However bad the slices are, the
 // workshop never gets more of a part than it ordered, and it's told truly how many are still to
@@ -33,6 +33,49 @@ pub fn cut_order(
   }
 
   (pieces, chooser.remaining(index))
+}
+
+// Cuts an order that has the same part for two jobs, with nothing put back. The job that's listed
+// later gets none until the urgent one has had all of its own.
+pub fn cut_two_jobs(
+  saw: Saw,
+  order: [Part],
+  boards: [List<Slice>],
+  search_limit: Size,
+  urgent: Size,
+  later: Size,
+) -> List<Piece> {
+  proved require urgent < later < order.size and are_alike(order[urgent], order[later])
+  claim if succeeds {
+    count_of(later, result) == 0 or count_of(urgent, result) == order[urgent].quantity
+  }
+
+  var chooser = Chooser.new(saw, order, search_limit), pieces = List<Piece>()
+  for board in boards {
+    invariant chooser.cutter.lines.size == order.size
+      and every index, line in chooser.cutter.lines {
+        line.part == order[index]
+          and count_of(index, pieces) + line.remaining == order[index].quantity
+      }
+
+    invariant count_of(later, pieces) == 0 or chooser.cutter.lines[urgent].remaining == 0
+
+    for slice in board {
+      invariant chooser.cutter.lines.size == order.size
+        and every index, line in chooser.cutter.lines {
+          line.part == order[index]
+            and count_of(index, pieces) + line.remaining == order[index].quantity
+        }
+
+      invariant count_of(later, pieces) == 0 or chooser.cutter.lines[urgent].remaining == 0
+
+      pieces.append(chooser.push(slice) catch _ { continue })
+    }
+
+    pieces.append(chooser.finish())
+  }
+
+  pieces
 }
 
 pub type Call = push(Slice) | finish | put_back(Int)

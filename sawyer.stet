@@ -5,11 +5,13 @@
 must not panic
 must terminate
 
-import ./cutter { Cutter, Piece, Saw, are_in_turn, counts_down, is_uncut, tiles }
+part proofs/sawyer
+
+import ./cutter { Cutter, Line, Piece, Saw, are_in_turn, counts_down, is_uncut, tiles, wanted }
 import ./demand { Demand }
 import ./scan { Seen, has_room, max_position }
 import ./search { Placing, best_plan, have_own_lines, uses }
-import ./wood { Part, Quantity, Slice }
+import ./wood { Part, Quantity, Slice, are_alike }
 
 // The part at `index` in the order is longer than `longest`, the most that the saw allows with that
 // part's margin.
@@ -198,16 +200,7 @@ export fn Chooser.finish(edit self) -> List<Piece> {
   @cutter.skip_missed()
   parts = plan(@cutter, @search_limit, edit @hurried_plans)
   spec ended = @cutter
-  for at, part in parts {
-    invariant @cutter.has_only_added_to(ended)
-    invariant at == parts.size or @cutter.scan.front <= parts[at].start
-    invariant every index, line in @cutter.lines {
-      line.remaining == ended.lines[index].remaining - uses(parts[..at], index)
-    }
-
-    @cutter.cut(@cutter.line_in_turn(part.line))
-  }
-
+  cut_all(edit @cutter, parts)
   @cutter.waste_rest()
 
   rest = copy @cutter.pieces[first_new..]
@@ -301,6 +294,45 @@ fn plan(cutter: Cutter, search_limit: Size, edit hurried_plans: Int) -> List<Pla
   best = best_plan(demands, cutter.scan.front, end, search_limit)
   if best.is_hurried { hurried_plans = hurried_plans.saturating_add(1) }
   best.parts
+}
+
+// Commits every part of a plan.
+fn cut_all(edit cutter: Cutter, parts: [Placing]) {
+  spec lines = old cutter.lines
+
+  proved require cutter.is_on_time() and can_follow(cutter, parts)
+  proved require parts.is_empty() or not cutter.is_for_rack
+  claim cutter.has_only_added_to(old cutter)
+  claim cutter.pieces == old cutter.pieces or not parts.is_empty()
+
+  // A part may go to an alike line, but none is dropped, so the plan loses none of its value.
+  claim every part: Part {
+    wanted(cutter.lines, part) == wanted(lines, part) - planned(parts, lines, part)
+  }
+
+  for at, placing in parts {
+    invariant cutter.has_only_added_to(old cutter)
+    invariant at > 0 or cutter.pieces == old cutter.pieces
+    invariant at == parts.size or cutter.scan.front <= parts[at].start
+    invariant every part: Part {
+      wanted(cutter.lines, part) == wanted(lines, part) - planned(parts[..at], lines, part)
+    }
+
+    spec part = lines[placing.line].part
+    proof plan_is_wanted(old cutter, parts, at)
+    prove cutter.lines[placing.line].part == part and wanted(cutter.lines, part) > 0
+    index = cutter.line_in_turn(placing.line)
+    proof alike_has_room(cutter.scan.history, part, cutter.lines[index].part, placing.start)
+    prove cutter.lines[index].start <= placing.start
+    spec before = cutter.lines
+    cutter.cut(index)
+    proof one_less_wanted(before, cutter.lines, index)
+  }
+}
+
+// How many of the parts are for lines that are alike to this part's.
+spec fn planned(parts: [Placing], lines: [Line], part: Part) -> Int {
+  parts.count(placing => lines.get(placing.line) is some(line) and are_alike(line.part, part))
 }
 
 // Whether the demand is true to its line of the order, and has somewhere to go.

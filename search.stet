@@ -183,6 +183,9 @@ fn Search.run(edit self, start: Int, limit: Int) -> Bool {
 }
 
 fn Search.is_beaten_by(self, plan: Plan) -> Bool {
+  proved require can_be_cut(plan.parts, @demands)
+  claim if result { not plan.parts.is_empty() }
+
   first = plan.parts.first() else return false
   first_demand = @demands.find_where(demand => demand.line == first.line)
     else panic("the plan is for these demands")

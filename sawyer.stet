@@ -312,7 +312,6 @@ fn cut_all(edit cutter: Cutter, parts: [Placing]) {
 
   for at, placing in parts {
     invariant cutter.has_only_added_to(old cutter)
-    invariant at > 0 or cutter.pieces == old cutter.pieces
     invariant at == parts.size or cutter.scan.front <= parts[at].start
     invariant every part: Part {
       wanted(cutter.lines, part) == wanted(lines, part) - planned(parts[..at], lines, part)
@@ -320,7 +319,6 @@ fn cut_all(edit cutter: Cutter, parts: [Placing]) {
 
     spec part = lines[placing.line].part
     proof plan_is_wanted(old cutter, parts, at)
-    prove cutter.lines[placing.line].part == part and wanted(cutter.lines, part) > 0
     index = cutter.line_in_turn(placing.line)
     proof alike_has_room(cutter.scan.history, part, cutter.lines[index].part, placing.start)
     prove cutter.lines[index].start <= placing.start

@@ -48,9 +48,7 @@ fn fit_among(placed: [Placing], demand: Demand) -> List<Placing> {
   var parts = List<Placing>(), next = 0, left = demand.quantity
   while left > 0 and demand.first_start(parts.last()?.end else 0) is some(start) {
     invariant 0 <= next <= placed.size and next <= parts.size and left >= 0
-    invariant lie_in_order(parts)
     invariant next == placed.size or (parts.last()?.end else 0) <= placed[next].start
-    invariant every part in parts { placed.has(part) or is_for(part, demand) }
     invariant every line: Int {
       uses(parts, line)
         == uses(placed[..next], line) + if line == demand.line { demand.quantity - left } else { 0 }

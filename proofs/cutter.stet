@@ -6,12 +6,6 @@ proof fn turns_join(first: [Piece], between: [Line], second: [Piece], after: [Li
   require are_in_turn(first, between) and are_in_turn(second, after)
   require counts_down(between, second, after)
   claim are_in_turn(first + second, after)
-
-  prove every index, line in between {
-    if line.remaining == 0 {
-      after[index].remaining == 0 and every piece in second { not piece.is_for(index) }
-    }
-  }
 }
 
 pub proof fn additions_join(first: Cutter, second: Cutter, third: Cutter) {

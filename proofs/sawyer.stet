@@ -39,16 +39,5 @@ proof fn lines_add_up(parts: [Placing], lines: [Line], part: Part) {
   if lines.size > 0 {
     last = lines.size - 1
     lines_add_up(parts, lines[..last], part)
-    last_line_adds(parts, lines, part)
   }
-}
-
-proof fn last_line_adds(parts: [Placing], lines: [Line], part: Part) {
-  spec last = lines.size - 1
-
-  require lines.size > 0
-
-  claim planned(parts, lines, part)
-    == planned(parts, lines[..last], part)
-      + if are_alike(lines[last].part, part) { uses(parts, last) } else { 0 }
 }

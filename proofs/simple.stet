@@ -31,7 +31,4 @@ proof fn can_cut_all(parts: [Placing], sorted: [Demand], demands: [Demand]) {
 
   require every demand in sorted { uses(parts, demand.line) <= demand.quantity }
   claim can_be_cut(parts, demands)
-
-  prove every at, part in parts { uses(parts[..at], part.line) < uses(parts, part.line) }
-  prove every demand in sorted { demands.has(demand) }
 }

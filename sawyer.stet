@@ -68,7 +68,8 @@ export fn Chooser.new(saw: Saw, order: [Part], search_limit: Size = default_sear
 }
 
 // Takes the board's next slice, and returns the pieces that are now committed, in order along the
-// board. Usually there are none. A slice that's refused changes nothing.
+// board. Usually there are none. A slice that's refused changes nothing, so send its wood again or
+// stop the feed, or a part may have its defects.
 export fn Chooser.push(edit self, slice: Slice) -> List<Piece> fails BadSlice {
   spec before = old @cutter
   spec scanned = before.scan.length + slice.length

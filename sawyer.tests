@@ -645,3 +645,15 @@ test "rot is chopped as it falls due, with no search to hurry" {
   expect parts.sum(part => order[part.0].value) == 3_476_569
   expect chooser.hurried_plans() == 0
 }
+
+test "a refused slice's rot is kept out of a rail only if that wood is sent again" {
+  var chooser = Chooser.new(saw, [line_of(1, :clear, 2400, 100)])
+  expect chooser.feed(1200).is_empty()
+  expect chooser.push(Slice { length: 10, width: -1, defects: rot }) fails :negative_width
+
+  var careless = copy chooser
+  expect careless.feed(1300) + careless.finish() == [cut_part(0, 0, 2400), end_waste(2404, 96)]
+
+  expect chooser.push(Slice { length: 10, width: 0, defects: rot }).is_empty()
+  expect chooser.feed(1300) + chooser.finish() == [end_waste(0, 2510)]
+}

@@ -41,8 +41,8 @@ A chop is a cut, so rules 2, 3 and 5 cover it too.
   `distance - longest_slice - blade_width - max(blade_width, end_trim, margin)`. An order with a
   longer one is refused, even at a quantity of 0. The refusal names the first such line, and that
   line's own longest. The saw's answer for its longest part is for a margin of 0.
-- An order can't be changed, except by putting a part back. Make a new chooser between boards, from
-  what `remaining` says.
+- An order can't be changed, except by putting a part back. A new chooser takes back no more of a line
+  than it has cut itself. README.md says how to change an order all the same.
 
 ### Putting a part back
 - One part can be put back on a line between any two calls. The line's remaining count goes up at

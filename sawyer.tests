@@ -657,3 +657,21 @@ test "a refused slice's rot is kept out of a rail only if that wood is sent agai
   expect chooser.push(Slice { length: 10, width: 0, defects: rot }).is_empty()
   expect chooser.feed(1300) + chooser.finish() == [end_waste(0, 2510)]
 }
+
+// Returns a chooser for what remains of a one-line order of rails, and `more` besides.
+fn Chooser.changed(self, more: Int) -> Chooser {
+  remaining = @remaining(0) else panic("the order has a line")
+  Chooser.new(saw, [Part { ..rail, quantity: remaining + more }])
+}
+
+test "a part that an earlier chooser cut is replaced by ordering one more" {
+  var first = Chooser.new(saw, [Part { ..rail, quantity: 2 }])
+  expect parts_in(first.feed(2500) + first.finish()) == [(0, 0)]
+
+  var second = first.changed(0)
+  expect second.put_back(0) fails :nothing_to_put_back
+  expect second.remaining(0) == 1
+
+  var third = second.changed(1)
+  expect parts_in(third.feed(5000) + third.finish()) == [(0, 0), (0, 2404)] and third.is_filled()
+}

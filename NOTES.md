@@ -1,11 +1,5 @@
 # Notes
 
-## Open questions
-- A part that's put back is planned in the wood that isn't committed yet, but some of that wood may
-  have passed the saw, as when a long knotty length has gone by with only rails wanted. Rule 5 wins
-  there: the part skips each place whose first cut is already too late, and that wood is waste. Is
-  that what's wanted?
-
 ## Rules that must always hold
 1. No part contains a defect that its grade forbids, or wood that's too narrow for it.
 2. Parts, waste and blade widths add up exactly to the board's length.
@@ -51,6 +45,7 @@ A chop is a cut, so rules 2, 3 and 5 cover it too.
 - The part is planned like any other of its line, beginning with the board that's running. The next
   push or finish can commit it at any place whose first cut hasn't passed the saw by that call. So a
   part that begins right where the committed wood ends only needs its far end to be in time.
+- It skips each place whose first cut has passed the saw, and that wood is waste.
 - If the order is filled when a part is put back in the middle of a board, the rest of that board
   goes to the rack in one piece, unchopped. That part, and any others put back during that board,
   wait for the next. A board begins with its first accepted slice, and ends with `finish`.

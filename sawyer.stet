@@ -193,6 +193,9 @@ export fn Chooser.finish(edit self) -> List<Piece> {
   // **In turn.**
   claim are_in_turn(result, @cutter.lines)
 
+  // **The whole plan.** So a board's end is worth as much as the simple plan, if its plan is.
+  claim after plan(_, _, _) returned chosen { cut_all(parts: chosen) called }
+
   // **The caller's limit.**
   claim before plan(_, limit, _) { limit == old @search_limit }
 

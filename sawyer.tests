@@ -675,3 +675,82 @@ test "a part that an earlier chooser cut is replaced by ordering one more" {
   var third = second.changed(1)
   expect parts_in(third.feed(5000) + third.finish()) == [(0, 0), (0, 2404)] and third.is_filled()
 }
+
+test "stain suits a support, a large knot only a rustic part, and a split neither" {
+  var chooser = Chooser.new(saw, [line_of(1, :sound, 400, 8), line_of(2, :rustic, 400, 5)])
+  pieces = chooser.feed(400, large_knot)
+    + chooser.feed(10, Defects { split: true })
+    + chooser.feed(400, Defects { stain: true })
+    + chooser.finish()
+  expect pieces == [
+    cut_part(1, 0, 400),
+    cut_waste(2, 406),
+    Piece { start: 410, length: 400, kind: :part(0), cut: none },
+  ]
+  expect chooser.remaining(0) == 0 and chooser.remaining(1) == 1
+}
+
+test "lines that differ in margin aren't alike" {
+  one_support = line_of(1, :sound, 400, 8)
+  var chooser = Chooser.new(saw, [Part { ..one_support, margin: 30 }, one_support])
+  expect chooser.feed(400) + chooser.feed(100, rot) + chooser.finish()
+    == [cut_part(1, 0, 400), end_waste(404, 96)]
+  expect chooser.remaining(0) == 1
+}
+
+test "a part that's put back takes its line's turn among alike lines, in the middle of a board" {
+  var chooser = Chooser.new(saw, [line_of(1, :sound, 400, 8), line_of(2, :sound, 400, 8)])
+  expect chooser.feed_to(3400) == [cut_part(0, 0, 400)]
+  chooser.put_back(0)
+  expect chooser.feed_to(3800) == [cut_part(0, 404, 804)]
+  expect chooser.feed_to(4200) == [cut_part(1, 808, 1208)]
+  expect chooser.feed_to(4300).is_empty()
+  expect chooser.finish() == [cut_part(1, 1212, 1612), end_waste(1616, 2684)]
+}
+
+// README.md warns of this.
+test "a hole only gets a margin if it's reported as a defect" {
+  var chooser = Chooser.new(saw, [Part { ..line_of(1, :clear, 2400, 100), margin: 30 }])
+  hole = each(Defects {}, rot)
+  pieces = chooser.feed(100, hole, width: 0)
+    + chooser.feed(2400)
+    + chooser.feed(100, hole, width: 0)
+    + chooser.finish()
+  expect pieces
+    == if hole == rot {
+      [end_waste(0, 2600)]
+    } else {
+      [cut_waste(96, 96), cut_part(0, 100, 2500), end_waste(2504, 96)]
+    }
+}
+
+// README.md warns of this.
+test "a cheap short line can cost a rail, since a part is committed whole once any is due" {
+  order = [line_of(1, :clear, 2400, 100), line_of(1, :sound, 900, 25), line_of(1, :sound, 100, 1)]
+
+  var without = Chooser.new(saw, order[..2])
+  expect (without.feed(800, small_knot) + without.feed(2400) + without.feed(400, rot)).is_empty()
+  expect without.finish() == [cut_waste(796, 796), cut_part(0, 800, 3200), end_waste(3204, 396)]
+
+  var chooser = Chooser.new(saw, order)
+  expect chooser.feed(800, small_knot).is_empty()
+  expect chooser.feed_to(3100) == [cut_part(1, 0, 900)]
+  expect (chooser.feed(100) + chooser.feed(400, rot)).is_empty()
+  expect chooser.finish() == [cut_part(2, 904, 1004), end_waste(1008, 2592)]
+}
+
+// README.md warns of this.
+test "each put-back cuts another part, until the line's whole quantity remains" {
+  var chooser = Chooser.new(saw, [line_of(2, :clear, 2400, 100)])
+  both_rails = [cut_part(0, 0, 2400), cut_part(0, 2404, 4804), end_waste(4808, 92)]
+  expect chooser.feed(4900) + chooser.finish() == both_rails
+
+  for _ in 0..2 { chooser.put_back(0) }
+  expect chooser.put_back(0) fails :nothing_to_put_back
+  expect chooser.feed(4900) + chooser.finish() == both_rails and chooser.is_filled()
+}
+
+test "a part that's too long is refused even at a quantity of 0" {
+  order = [line_of(1, :sound, 400, 8), line_of(0, :clear, 2983, 100)]
+  expect Chooser.new(saw, order) fails PartTooLong { index: 1, longest: 2982 }
+}

@@ -3,53 +3,11 @@
 
 part proofs/cutter
 
-import ./scan { Position, Scan, Seen, Start, Stretch, has_room, max_position }
-import ./wood { Length, Part, Quantity, Setting, Slice, are_alike, grade_of }
-
-pub data Saw {
-  blade_width: Length,
-  // How far the board moves from the scanner before it's too late to ask for a cut. Take the
-  // machine's reaction time off the real distance to the blade.
-  distance: Length,
-  // The longest slice that will be pushed, which is how far the board moves between two calls.
-  longest_slice: Length,
-  // No part uses any of this much wood at either end of a board.
-  end_trim: Setting = 0,
-  // Longer waste is chopped into pieces of this length, until the order is filled. With 0, none is.
-  longest_waste: Setting = 0,
-}
-
-// Returns the length of the longest part that can be ordered with a margin of 0.
-export fn Saw.longest_part(self) -> Int { @longest_with(0) }
-
-// Returns the length of the longest part with this margin that can be planned before the cut in
-// front of it is due.
-pub fn Saw.longest_with(self, margin: Setting) -> Int {
-  @distance - @longest_slice - @blade_width - @lookahead(margin)
-}
-
-// Returns how much wood has to be seen beyond a part, to know that it can be cut however the board
-// goes on.
-fn Saw.lookahead(self, margin: Setting) -> Length { max(@blade_width, max(@end_trim, margin)) }
-
-// `part` has the part's index in the order.
-pub type Kind = part(Size) | waste
-
-pub data Cut {
-  // The blade covers the board from `at` up to `at + blade_width`. It's negative if the blade
-  // overhangs the leading end.
-  at: Int,
-  // The length of wood that becomes sawdust. That's the blade's width, unless the blade overhangs
-  // an end of the board or the cut before.
-  kerf: Int,
-}
-
-// A length of the board, and the cut just after it. Waste has a length of 0 if it all becomes
-// sawdust. There's no cut after a piece that reaches the end of the board.
-pub data Piece { start: Int, length: Int, kind: Kind, cut: Cut? }
-
-// A line of the order, and the first place where its next part could begin.
-pub data Line { part: Part, remaining: Quantity, start: Start }
+import ./line { Line, wanted }
+import ./piece { Cut, Piece, are_in_turn, counts_down, is_uncut, tiles }
+import ./saw_setup { Saw }
+import ./scan { Scan, Stretch, has_room, max_position }
+import ./wood { Part, Setting, Slice, are_alike, grade_of }
 
 pub type Cutter {
   pub readonly saw: Saw,
@@ -124,57 +82,6 @@ spec fn Cutter.is_too_late(self, part: Part, start: Int) -> Bool {
   first_cut < @scan.length - @saw.distance
 }
 
-pub spec fn Piece.kerf(self) -> Int { @cut?.kerf else 0 }
-pub spec fn Piece.next_start(self) -> Int { @start + @length + @kerf() }
-
-// Whether the piece is waste, or else has its part's length and no slice that would spoil it or its
-// margins.
-pub spec fn Piece.is_good(self, lines: [Line], history: [Seen]) -> Bool {
-  :part(index) = @kind else return true
-  index < lines.size
-    and @length == lines[index].part.length
-    and has_room(history, lines[index].part, @start)
-}
-
-spec fn Piece.margin_ends_by(self, lines: [Line], end: Int) -> Bool {
-  :part(index) = @kind else return true
-  index < lines.size and @start + @length + lines[index].part.margin <= end
-}
-
-// Whether the piece is waste, or else uses none of the trim at either end of `scanned` of wood.
-pub spec fn Piece.spares_ends(self, end_trim: Int, scanned: Int) -> Bool {
-  @kind is :waste or (@start >= end_trim and @start + @length <= scanned - end_trim)
-}
-
-pub spec fn Piece.is_long_waste(self, saw: Saw) -> Bool {
-  @kind is :waste and saw.longest_waste != 0 and @length > saw.longest_waste
-}
-
-// Whether there's at most one piece, which is waste with no cut.
-pub spec fn is_uncut(pieces: [Piece]) -> Bool {
-  pieces.size == 0 or (pieces.size == 1 and pieces[0].kind is :waste and pieces[0].cut is none)
-}
-
-// Whether the pieces and their kerfs cover the board up to `end`, with no gap or overlap.
-pub spec fn tiles(pieces: [Piece], end: Int) -> Bool {
-  end == (pieces.last()?.next_start() else 0) and every i, piece in pieces {
-    piece.length >= 0
-      and piece.start < piece.next_start() <= end
-      and piece.start == if i == 0 { 0 } else { pieces[i - 1].next_start() }
-  }
-}
-
-// Whether the piece's kerf is just the wood that the blade removes.
-pub spec fn Piece.fits_blade(self, blade_width: Int, is_last: Bool) -> Bool {
-  cut = @cut else return is_last
-  0 < cut.kerf <= blade_width
-    and if @kind is :waste and @length == 0 {
-      cut.at + blade_width == @next_start()
-    } else {
-      cut.at == @start + @length and (cut.kerf == blade_width or is_last)
-    }
-}
-
 // Whether this is `before` with more pieces, each committed in time and taken off the order.
 pub spec fn Cutter.has_only_added_to(self, before: Cutter) -> Bool {
   if @pieces.size < before.pieces.size or @lines.size != before.lines.size { return false }
@@ -190,46 +97,6 @@ pub spec fn Cutter.has_only_added_to(self, before: Cutter) -> Bool {
     and (every piece in added { piece.is_in_time(@scan.length, @saw) })
     and counts_down(before.lines, added, @lines)
     and are_in_turn(added, @lines)
-}
-
-// Whether the piece's cut has yet to pass the saw, once `scanned` of the board has been seen.
-pub spec fn Piece.is_in_time(self, scanned: Int, saw: Saw) -> Bool {
-  cut = @cut else return true
-  cut.at >= scanned - saw.distance
-}
-
-// Whether `after` is the same order as `before`, less the parts among `pieces`.
-pub spec fn counts_down(before: [Line], pieces: [Piece], after: [Line]) -> Bool {
-  after.size == before.size and every index, line in after {
-    line.part == before[index].part
-      and line.remaining == before[index].remaining - count_of(index, pieces)
-  }
-}
-
-pub spec fn count_of(index: Int, pieces: [Piece]) -> Int {
-  pieces.count(piece => piece.kind is :part(each) and each == index)
-}
-
-// Whether no part among `pieces` was committed while an earlier alike line still wanted one.
-// `after` is the order once they all have been.
-pub spec fn are_in_turn(pieces: [Piece], after: [Line]) -> Bool {
-  opaque
-
-  every at, piece in pieces {
-    every earlier, line in after {
-      if piece.waits_for(earlier, after) {
-        line.remaining == 0 and every later in at..pieces.size { not pieces[later].is_for(earlier) }
-      }
-    }
-  }
-}
-
-spec fn Piece.is_for(self, index: Int) -> Bool { @kind is :part(each) and each == index }
-
-// Whether the piece is a part for a line that's alike to the one at `earlier`, and listed after it.
-spec fn Piece.waits_for(self, earlier: Int, lines: [Line]) -> Bool {
-  :part(index) = @kind else return false
-  0 <= earlier < index < lines.size and are_alike(lines[earlier].part, lines[index].part)
 }
 
 pub fn Cutter.new(saw: Saw, parts: [Part]) -> Cutter {
@@ -328,14 +195,7 @@ fn Cutter.is_part_due(self) -> Bool {
   @lines.any(line => line.remaining > 0 and line.first_cut(@scan.front, @saw) < deadline)
 }
 
-fn Line.first_cut(self, front: Position, saw: Saw) -> Int {
-  if @start == front { @start + @part.length } else { @start - saw.blade_width }
-}
-
 pub fn Cutter.end_scan(edit self) { @has_ended = true }
-
-// Returns how soon a part may begin, once the wood before `front` is committed.
-fn Saw.usable_start(self, front: Position) -> Position { max(front, @end_trim) }
 
 // Returns how far a part with this margin may reach.
 pub fn Cutter.usable_end(self, margin: Setting) -> Int {
@@ -389,11 +249,6 @@ pub spec fn Cutter.is_in_turn(self, index: Int) -> Bool {
   line.remaining > 0 and every earlier in 0..index {
     @lines[earlier].remaining == 0 or not are_alike(@lines[earlier].part, line.part)
   }
-}
-
-// How many of this part are wanted, by all the lines that are alike.
-pub spec fn wanted(lines: [Line], part: Part) -> Int {
-  lines.sum(line => if are_alike(line.part, part) { line.remaining } else { 0 })
 }
 
 fn Cutter.needs_chop_before(self, index: Size) -> Bool {
@@ -473,13 +328,6 @@ fn Cutter.chop(edit self) {
 
   @scan.cut_off(at + kerf)
   for edit line in @lines { line.catch_up(@scan) }
-}
-
-// Finds the line a new start, if its old one has been cut off.
-fn Line.catch_up(edit self, scan: Scan) {
-  proved require scan.is_for(@part)
-
-  if @start < scan.front { @start = scan.earliest_start(@part, scan.front) }
 }
 
 // Commits whatever is left of the board as waste.

@@ -3,7 +3,8 @@
 
 import random
 
-import ./cutter { Piece, Saw }
+import ./piece { Piece }
+import ./saw_setup { Saw }
 import ./sawyer { Chooser }
 import ./wood { Defects, Grade, Part, Slice }
 

@@ -1,6 +1,8 @@
 // Claims about several calls, worded as the harm that must never happen. Nothing runs this file.
 
-import ./cutter { Line, Piece, Saw, count_of, counts_down, tiles }
+import ./line { Line }
+import ./piece { Piece, count_of, tiles }
+import ./saw_setup { Saw }
 import ./sawyer { Chooser }
 import ./wood { Part, Slice, are_alike, forbids, spoils }
 

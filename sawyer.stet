@@ -7,8 +7,11 @@ must terminate
 
 part proofs/sawyer
 
-import ./cutter { Cutter, Line, Piece, Saw, are_in_turn, counts_down, is_uncut, tiles, wanted }
+import ./cutter { Cutter }
 import ./demand { Demand }
+import ./line { Line, wanted }
+import ./piece { Piece, are_in_turn, counts_down, is_uncut, tiles }
+import ./saw_setup { Saw }
 import ./scan { Seen, has_room, max_position }
 import ./search { Placing, best_plan, have_own_lines, uses }
 import ./wood { Part, Quantity, Slice, are_alike }

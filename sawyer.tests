@@ -1,4 +1,4 @@
-import ./cutter { Cut }
+import ./piece { Cut }
 import ./wood { Defects, Grade, max_length }
 
 // These are in millimeters.

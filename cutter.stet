@@ -35,10 +35,11 @@ pub type Cutter {
   // No sooner place has room, so no good wood is passed over, unless it was already too late for a
   // part that was put back.
   claim every line in @lines {
-    @scan.is_for(line.part) and every sooner in @saw.usable_start(@scan.front)..line.start {
-      not has_room(@scan.history, line.part, sooner)
-        or (@has_put_back and @is_too_late(line.part, sooner))
-    }
+    @scan.keeps_enough_for(line.part)
+      and every sooner in @saw.usable_start(@scan.front)..line.start {
+        not has_room(@scan.history, line.part, sooner)
+          or (@has_put_back and @is_too_late(line.part, sooner))
+      }
   }
   // **No defects.**
   claim every piece in @pieces { piece.is_good(@lines, @scan.history) }

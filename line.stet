@@ -14,7 +14,7 @@ pub fn Line.first_cut(self, front: Position, saw: Saw) -> Int {
 
 // Finds the line a new start, if its old one has been cut off.
 pub fn Line.catch_up(edit self, scan: Scan) {
-  proved require scan.is_for(@part)
+  proved require scan.keeps_enough_for(@part)
 
   if @start < scan.front { @start = scan.earliest_start(@part, scan.front) }
 }

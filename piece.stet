@@ -99,13 +99,15 @@ pub spec fn are_in_turn(pieces: [Piece], after: [Line]) -> Bool {
   every at, piece in pieces {
     every earlier, line in after {
       if piece.waits_for(earlier, after) {
-        line.remaining == 0 and every later in at..pieces.size { not pieces[later].is_for(earlier) }
+        line.remaining == 0
+          and every later in at..pieces.size { not pieces[later].is_part_of(earlier) }
       }
     }
   }
 }
 
-spec fn Piece.is_for(self, index: Int) -> Bool { @kind is :part(each) and each == index }
+// Whether the piece is a part for the line at `index`.
+spec fn Piece.is_part_of(self, index: Int) -> Bool { @kind is :part(each) and each == index }
 
 // Whether the piece is a part for a line that's alike to the one at `earlier`, and listed after it.
 spec fn Piece.waits_for(self, earlier: Int, lines: [Line]) -> Bool {

@@ -73,12 +73,12 @@ spec fn Stretch.blocks(self, part: Part, start: Int) -> Bool {
 }
 
 // Whether the stretches keep all that this part needs to know of the wood.
-pub spec fn Scan.is_for(self, part: Part) -> Bool {
+pub spec fn Scan.keeps_enough_for(self, part: Part) -> Bool {
   @widths.has(part.width) and part.margin <= @longest_margin
 }
 
 pub fn Scan.new(parts: [Part]) -> Scan {
-  claim every part in parts { result.is_for(part) }
+  claim every part in parts { result.keeps_enough_for(part) }
 
   Scan {
     widths: parts.map(part => part.width),
@@ -145,7 +145,7 @@ spec fn Seen.rules_out(self, part: Part, start: Int) -> Bool {
 // Returns the first place that the part could begin, at `from` or after it, if the wood still to
 // come is perfect.
 pub fn Scan.earliest_start(self, part: Part, from: Start) -> Start {
-  proved require @is_for(part) and from >= @front
+  proved require @keeps_enough_for(part) and from >= @front
   claim from <= result <= max(from, @length + part.margin)
   claim has_room(@history, part, result)
   claim every sooner in from..result { not has_room(@history, part, sooner) }
@@ -170,7 +170,7 @@ pub fn Stretch.clear_start(self, part: Part, from: Start) -> Start {
 
 // Returns every place that the part could begin, if it has to lie between `from` and `end`.
 pub fn Scan.starts(self, part: Part, from: Start, end: Int) -> List<Starts> {
-  proved require @is_for(part) and from >= @front and -max_length <= end <= @length
+  proved require @keeps_enough_for(part) and from >= @front and -max_length <= end <= @length
   claim are_in_order(result)
   claim every starts in result { from <= starts.first <= starts.last <= end - part.length }
   claim every starts in result {

@@ -18,7 +18,7 @@ pub fn simple_plan(take demands: List<Demand>, end: End) -> Plan {
   for at, demand in demands {
     invariant lie_in_order(parts) and 0 <= value <= max_value * parts.size
     invariant every part in parts {
-      any index in 0..at { is_for(part, demands[index]) }
+      any index in 0..at { is_placing_of(part, demands[index]) }
     }
 
     invariant every index, each in demands {
@@ -40,7 +40,7 @@ fn fit_among(placed: [Placing], demand: Demand) -> List<Placing> {
   proved require lie_in_order(placed)
   proved require every starts in demand.starts { starts.last + demand.span <= Int.max_value() }
   claim lie_in_order(result) and result.size >= placed.size
-  claim every part in result { placed.has(part) or is_for(part, demand) }
+  claim every part in result { placed.has(part) or is_placing_of(part, demand) }
   claim every line: Int {
     uses(result, line) <= uses(placed, line) + if line == demand.line { demand.quantity } else { 0 }
   }

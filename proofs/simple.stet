@@ -2,7 +2,8 @@
 
 part of simple
 
-spec fn is_for(part: Placing, demand: Demand) -> Bool {
+// Whether the part is one of this demand's, in a place that it allows.
+spec fn is_placing_of(part: Placing, demand: Demand) -> Bool {
   part.line == demand.line
     and demand.can_start_at(part.start)
     and part.end == part.start + demand.span
@@ -26,7 +27,7 @@ proof fn are_few(parts: [Placing], end: Int) {
 proof fn can_cut_all(parts: [Placing], sorted: [Demand], demands: [Demand]) {
   require lie_in_order(parts) and is_permutation(sorted, demands)
   require every part in parts {
-    any demand in sorted { is_for(part, demand) }
+    any demand in sorted { is_placing_of(part, demand) }
   }
 
   require every demand in sorted { uses(parts, demand.line) <= demand.quantity }

@@ -6,7 +6,7 @@ part due, cutting, proofs/cutter
 import ./line { Line, wanted }
 import ./piece { Cut, Piece, are_in_turn, counts_down, is_uncut, tiles }
 import ./saw_setup { Saw }
-import ./scan { Scan, Stretch, has_room, max_position }
+import ./scan { Position, Scan, Stretch, has_room, max_position }
 import ./wood { Part, Setting, Slice, are_alike, grade_of }
 
 pub type Cutter {

@@ -65,7 +65,6 @@ fn Cutter.needs_chop_before(self, index: Size) -> Bool {
 
 // Commits one part of this line at the first place that it fits, along with any waste before it.
 pub fn Cutter.cut(edit self, index: Size) {
-  require @can_cut(index)
   proved require @can_cut(index) and @is_on_time() and @is_in_turn(index)
   claim @has_only_added_to(old self)
   claim old @scan.front
@@ -112,8 +111,7 @@ fn Cutter.cut_without_chops(edit self, index: Size) {
   @pieces.push(Piece { start, length, kind: :part(index), cut })
   @lines[index].remaining -= 1
 
-  @scan.cut_off(end + kerf)
-  for edit line in @lines { line.catch_up(@scan) }
+  move_front(edit @scan, edit @lines, end + kerf)
 }
 
 // Commits one piece of the longest waste.
@@ -132,8 +130,7 @@ fn Cutter.chop(edit self) {
   kerf = min(@saw.blade_width, @scan.length - at)
   @pieces.push(Piece { start, length: @saw.longest_waste, kind: :waste, cut: Cut { at, kerf } })
 
-  @scan.cut_off(at + kerf)
-  for edit line in @lines { line.catch_up(@scan) }
+  move_front(edit @scan, edit @lines, at + kerf)
 }
 
 // Commits whatever is left of the board as waste.
@@ -153,9 +150,37 @@ pub fn Cutter.waste_rest(edit self) {
   front = @scan.front
   if front == @scan.length { return }
 
+  // No place beyond the board's end has been skipped as too late. This keeps the proof quick.
+  prove every line in @lines {
+    every sooner in @saw.usable_start(@scan.length)..line.start {
+      not has_room(@scan.history, line.part, sooner)
+    }
+  }
+
   @pieces.push(Piece { start: front, length: @scan.length - front, kind: :waste, cut: none })
-  @scan.cut_off(@scan.length)
-  for edit line in @lines { line.catch_up(@scan) }
+  move_front(edit @scan, edit @lines, @scan.length)
+}
+
+// Cuts off the wood before `front`, and finds a new start for each line whose old one was in it.
+// It isn't a method, because the cutter's claims don't hold again until it has returned.
+fn move_front(edit scan: Scan, edit lines: List<Line>, front: Position) {
+  proved require scan.front <= front <= scan.length
+  proved require every line in lines { scan.keeps_enough_for(line.part) }
+  claim counts_down(old lines, [], lines)
+  claim every index, line in lines {
+    if (old lines)[index].start < front {
+      front <= line.start <= scan.length + line.part.margin
+        and has_room(scan.history, line.part, line.start)
+        and every sooner in front..line.start { not has_room(scan.history, line.part, sooner) }
+    } else {
+      line.start == (old lines)[index].start
+    }
+  }
+
+  scan.cut_off(front)
+  for edit line in lines {
+    if line.start < front { line.start = scan.earliest_start(line.part, front) }
+  }
 }
 
 // Whether this is `before` with more pieces, each committed in time and taken off the order.

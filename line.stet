@@ -1,7 +1,7 @@
 // How far each line of the order has got.
 
 import ./saw_setup { Saw }
-import ./scan { Position, Scan, Start }
+import ./scan { Position, Start }
 import ./wood { Part, Quantity, are_alike }
 
 // A line of the order, and the first place where its next part could begin.
@@ -10,13 +10,6 @@ pub data Line { part: Part, remaining: Quantity, start: Start }
 // Returns the first cut that the line's next part needs, once the wood before `front` is committed.
 pub fn Line.first_cut(self, front: Position, saw: Saw) -> Int {
   if @start == front { @start + @part.length } else { @start - saw.blade_width }
-}
-
-// Finds the line a new start, if its old one has been cut off.
-pub fn Line.catch_up(edit self, scan: Scan) {
-  proved require scan.keeps_enough_for(@part)
-
-  if @start < scan.front { @start = scan.earliest_start(@part, scan.front) }
 }
 
 // How many of this part are wanted, by all the lines that are alike.

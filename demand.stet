@@ -46,6 +46,13 @@ pub spec fn Demand.is_within(self, start: Int, end: Int) -> Bool {
   }
 }
 
+// Whether no two of the demands are for the same line.
+pub spec fn have_own_lines(demands: [Demand]) -> Bool {
+  every i in 0..demands.size {
+    every j in 0..demands.size { i == j or demands[i].line != demands[j].line }
+  }
+}
+
 // Returns the first place that the part can begin, at `position` or after it.
 pub fn Demand.first_start(self, position: Int) -> Int? {
   claim if result is some(start) { start >= position and @can_start_at(start) }

@@ -11,9 +11,10 @@ import ./cutter { Cutter }
 import ./demand { Demand }
 import ./line { Line, wanted }
 import ./piece { Piece, are_in_turn, counts_down, is_uncut, tiles }
+import ./placing { Placing, uses }
 import ./saw_setup { Saw }
 import ./scan { Seen, has_room, max_position }
-import ./search { Placing, best_plan, have_own_lines, uses }
+import ./search { best_plan }
 import ./wood { Part, Quantity, Slice, are_alike }
 
 // The part at `index` in the order is longer than `longest`, the most that the saw allows with that

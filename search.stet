@@ -7,36 +7,10 @@
 part proofs/search
 
 import ./ceiling { Ceiling }
-import ./demand { Demand, End, max_reach }
+import ./demand { Demand, End, have_own_lines, max_reach }
+import ./placing { Placing, Plan, can_be_cut }
 import ./simple { simple_plan }
 import ./wood { max_value }
-
-// One part of an order line. With its cut, it takes the wood from `start` up to `end`.
-pub data Placing { line: Size, start: Int, end: Int }
-
-// The parts are in order along the board. A plan `is_hurried` if the search reached its limit, so
-// that there may be a better one.
-pub data Plan { parts: List<Placing>, value: Int, is_hurried: Bool = false }
-
-// Whether each part lies where it can, after the one before it, and is still wanted by then.
-pub spec fn can_be_cut(parts: [Placing], demands: [Demand]) -> Bool {
-  every at, part in parts {
-    (at == 0 or parts[at - 1].end <= part.start) and any demand in demands {
-      demand.line == part.line
-        and demand.can_start_at(part.start)
-        and part.end == part.start + demand.span
-        and uses(parts[..at], part.line) < demand.quantity
-    }
-  }
-}
-
-pub spec fn uses(parts: [Placing], line: Int) -> Int { parts.count(part => part.line == line) }
-
-pub spec fn have_own_lines(demands: [Demand]) -> Bool {
-  every i in 0..demands.size {
-    every j in 0..demands.size { i == j or demands[i].line != demands[j].line }
-  }
-}
 
 // Returns a most valuable plan for the wood from `start` to `end`, where `end` allows for the last
 // part's cut.

@@ -3,8 +3,8 @@
 
 part proofs/simple
 
-import ./demand { Demand, End, max_reach }
-import ./search { Placing, Plan, can_be_cut, have_own_lines, uses }
+import ./demand { Demand, End, have_own_lines, max_reach }
+import ./placing { Placing, Plan, can_be_cut, uses }
 import ./wood { max_value }
 
 // Takes the lines by value, highest first, and equal ones as they're listed in the order. Each

@@ -1,6 +1,6 @@
 // The lemmas that show each part of a plan has an alike line to go to. Nothing here runs.
 
-part of sawyer
+part of planner
 
 proof fn alike_has_room(history: [Seen], a: Part, b: Part, start: Int) {
   require are_alike(a, b) and has_room(history, a, start)

@@ -34,15 +34,51 @@ pub fn Cutter.commit_due(edit self, planned: Size?) {
     @chop()
   }
 
-  if planned is some(index) and @is_due() { @cut(@line_in_turn(index)) }
+  if planned is some(index) and @is_due() { @cut(index) }
+}
+
+// Commits one part that was planned for this line, at the first place that it fits, along with any
+// waste before it. It goes to whichever alike line has its turn.
+pub fn Cutter.cut(edit self, planned: Size) {
+  spec part = old @lines[planned].part
+
+  proved require @can_cut_alike(planned) and @is_on_time()
+  claim @has_only_added_to(old self) and @scan.front > old @scan.front
+  claim every line in old @lines {
+    if line.remaining > 0 and are_alike(line.part, part) {
+      @scan.front <= line.start + part.length + @saw.blade_width
+    }
+  }
+
+  claim every other: Part {
+    wanted(@lines, other) == wanted(old @lines, other) - Int(are_alike(part, other))
+  }
+
+  index = @line_in_turn(planned)
+  proof alike_start_together(self, index)
+  while @needs_chop_before(index) {
+    invariant @has_only_added_to(old self) and counts_down(old @lines, [], @lines)
+    invariant @scan.front >= old @scan.front and @lines[index].start == old @lines[index].start
+    decreases @scan.length - @scan.front
+
+    @chop()
+  }
+
+  @cut_without_chops(index)
+  proof one_less_wanted(old @lines, @lines, index)
+}
+
+// Whether a part can be cut for this line, or for one that's alike.
+pub spec fn Cutter.can_cut_alike(self, planned: Int) -> Bool {
+  line = @lines.get(planned) else return false
+  any index, other in @lines { are_alike(other.part, line.part) and @can_cut(index) }
 }
 
 // Returns the line that gets a part which was planned for this one. It's the earliest alike line
 // that still wants one. A plan is worth the same either way, so the search needn't know.
-pub fn Cutter.line_in_turn(self, planned: Size) -> Size {
-  proved require planned < @lines.size and wanted(@lines, @lines[planned].part) > 0
+fn Cutter.line_in_turn(self, planned: Size) -> Size {
+  proved require @can_cut_alike(planned)
   claim @is_in_turn(result) and are_alike(@lines[result].part, @lines[planned].part)
-  claim if @is_on_time() and @can_cut(planned) { @can_cut(result) }
 
   part = @lines[planned].part
   @lines.find_where(line => line.remaining > 0 and line.part.is_like(part))
@@ -50,7 +86,7 @@ pub fn Cutter.line_in_turn(self, planned: Size) -> Size {
 }
 
 // Whether the line wants a part, and no earlier alike line does.
-pub spec fn Cutter.is_in_turn(self, index: Int) -> Bool {
+spec fn Cutter.is_in_turn(self, index: Int) -> Bool {
   line = @lines.get(index) else return false
   line.remaining > 0 and every earlier in 0..index {
     @lines[earlier].remaining == 0 or not are_alike(@lines[earlier].part, line.part)
@@ -61,28 +97,6 @@ fn Cutter.needs_chop_before(self, index: Size) -> Bool {
   proved require index < @lines.size
 
   @needs_chop(@lines[index].start - @saw.blade_width)
-}
-
-// Commits one part of this line at the first place that it fits, along with any waste before it.
-pub fn Cutter.cut(edit self, index: Size) {
-  proved require @can_cut(index) and @is_on_time() and @is_in_turn(index)
-  claim @has_only_added_to(old self)
-  claim old @scan.front
-    < @scan.front
-    <= old @lines[index].start + @lines[index].part.length + @saw.blade_width
-  claim every other, line in @lines {
-    line.remaining == (old @lines)[other].remaining - if other == index { 1 } else { 0 }
-  }
-
-  while @needs_chop_before(index) {
-    invariant @has_only_added_to(old self) and counts_down(old @lines, [], @lines)
-    invariant @scan.front >= old @scan.front and @lines[index].start == old @lines[index].start
-    decreases @scan.length - @scan.front
-
-    @chop()
-  }
-
-  @cut_without_chops(index)
 }
 
 fn Cutter.cut_without_chops(edit self, index: Size) {

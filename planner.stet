@@ -7,7 +7,7 @@ import ./cutter { Cutter }
 import ./demand { Demand }
 import ./line { Line, wanted }
 import ./placing { Placing, uses }
-import ./scan { Seen, has_room }
+import ./scan { has_room }
 import ./search { best_plan }
 import ./wood { Part, are_alike }
 
@@ -62,20 +62,10 @@ pub fn cut_all(edit cutter: Cutter, parts: [Placing]) {
   }
 
   for at, placing in parts {
-    invariant cutter.has_only_added_to(old cutter)
-    invariant at == parts.size or cutter.scan.front <= parts[at].start
-    invariant every part: Part {
-      wanted(cutter.lines, part) == wanted(lines, part) - planned(parts[..at], lines, part)
-    }
+    invariant has_followed(cutter, old cutter, parts, at)
 
-    spec part = lines[placing.line].part
-    proof plan_is_wanted(old cutter, parts, at)
-    index = cutter.line_in_turn(placing.line)
-    proof alike_has_room(cutter.scan.history, part, cutter.lines[index].part, placing.start)
-    prove cutter.lines[index].start <= placing.start
-    spec before = cutter.lines
-    cutter.cut(index)
-    proof one_less_wanted(before, cutter.lines, index)
+    proof next_can_be_cut(cutter, old cutter, parts, at)
+    cutter.cut(placing.line)
   }
 }
 

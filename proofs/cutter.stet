@@ -20,3 +20,31 @@ pub proof fn additions_join(first: Cutter, second: Cutter, third: Cutter) {
   prove third.pieces[first.pieces.size..] == earlier + later
   turns_join(earlier, second.lines, later, third.lines)
 }
+
+proof fn alike_start_together(cutter: Cutter, index: Int) {
+  spec chosen = cutter.lines[index]
+
+  require 0 <= index < cutter.lines.size and chosen.remaining > 0 and cutter.is_on_time()
+
+  claim every line in cutter.lines {
+    if line.remaining > 0 and are_alike(line.part, chosen.part) { line.start == chosen.start }
+  }
+
+  prove every line in cutter.lines {
+    if are_alike(line.part, chosen.part) {
+      has_room(cutter.scan.history, line.part, chosen.start)
+        and has_room(cutter.scan.history, chosen.part, line.start)
+    }
+  }
+}
+
+proof fn one_less_wanted(before: [Line], after: [Line], index: Int) {
+  require 0 <= index < before.size and after.size == before.size
+  require every at, line in after {
+    line.part == before[at].part and line.remaining == before[at].remaining - Int(at == index)
+  }
+
+  claim every part: Part {
+    wanted(after, part) == wanted(before, part) - Int(are_alike(before[index].part, part))
+  }
+}

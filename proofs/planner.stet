@@ -2,19 +2,37 @@
 
 part of planner
 
-proof fn alike_has_room(history: [Seen], a: Part, b: Part, start: Int) {
-  require are_alike(a, b) and has_room(history, a, start)
-  claim has_room(history, b, start)
+// Whether `cutter` is `first` with the plan's parts before `at` cut, and no later one's wood used.
+spec fn has_followed(cutter: Cutter, first: Cutter, parts: [Placing], at: Int) -> Bool {
+  0 <= at <= parts.size
+    and cutter.has_only_added_to(first)
+    and (at == parts.size or cutter.scan.front <= parts[at].start)
+    and every part: Part {
+      wanted(cutter.lines, part)
+        == wanted(first.lines, part) - planned(parts[..at], first.lines, part)
+    }
 }
 
-proof fn one_less_wanted(before: [Line], after: [Line], index: Int) {
-  require 0 <= index < before.size and after.size == before.size
-  require every at, line in after {
-    line.part == before[at].part and line.remaining == before[at].remaining - Int(at == index)
+proof fn next_can_be_cut(cutter: Cutter, first: Cutter, parts: [Placing], at: Int) {
+  spec part = first.lines[parts[at].line].part
+
+  require 0 <= at < parts.size
+    and can_follow(first, parts)
+    and has_followed(cutter, first, parts, at)
+  require first.is_on_time() and not first.is_for_rack
+
+  claim any index, line in cutter.lines {
+    are_alike(line.part, part) and cutter.can_cut(index) and line.start <= parts[at].start
   }
 
-  claim every part: Part {
-    wanted(after, part) == wanted(before, part) - Int(are_alike(before[index].part, part))
+  plan_is_wanted(first, parts, at)
+  prove any line in cutter.lines { line.remaining > 0 and are_alike(line.part, part) }
+  prove every line in cutter.lines {
+    if are_alike(line.part, part) { has_room(cutter.scan.history, line.part, parts[at].start) }
+  }
+
+  prove every line in cutter.lines {
+    if line.remaining > 0 and are_alike(line.part, part) { line.start <= parts[at].start }
   }
 }
 

@@ -6,37 +6,6 @@ import ./saw_setup { Saw }
 import ./sawyer { Chooser }
 import ./wood { Part, Slice, are_alike, forbids, spoils }
 
-// Cuts an order from any number of boards, with nothing put back. However bad the slices are, the
-// workshop never gets more of a part than it ordered, and it's told truly how many are still to
-// come.
-pub fn cut_order(
-  saw: Saw,
-  order: [Part],
-  boards: [List<Slice>],
-  search_limit: Size,
-  index: Size,
-) -> (List<Piece>, Int?) {
-  require index < order.size
-  claim if succeeds { count_of(index, result.0) <= order[index].quantity }
-  claim if succeeds {
-    result.1 is some(left) and count_of(index, result.0) + left == order[index].quantity
-  }
-
-  var chooser = Chooser.new(saw, order, search_limit), pieces = List<Piece>()
-  for board in boards {
-    invariant chooser.remaining(index) is some(left)
-      and count_of(index, pieces) + left == order[index].quantity
-
-    for slice in board {
-      pieces.append(chooser.push(slice) catch _ { continue })
-    }
-
-    pieces.append(chooser.finish())
-  }
-
-  (pieces, chooser.remaining(index))
-}
-
 // Cuts an order that has the same part for two jobs, with nothing put back. The job that's listed
 // later gets none until the urgent one has had all of its own.
 pub fn cut_two_jobs(
@@ -79,8 +48,9 @@ pub type Call = push(Slice) | finish | put_back(Int)
 // What one line of the order has come to.
 pub data Tally { pieces: List<Piece>, put_back: List<Int>, remaining: Int? }
 
-// Makes any calls in any order. The workshop is never left with more unspoiled parts than it
-// ordered, can't put back more than it's been given, and is told truly how many are still to come.
+// Makes any calls in any order. However bad the slices are, the workshop never keeps more of a part
+// than it ordered, can't put back more than it's been given, and is told truly how many are still
+// to come.
 pub fn make_calls(
   saw: Saw,
   order: [Part],
@@ -88,12 +58,12 @@ pub fn make_calls(
   search_limit: Size,
   index: Size,
 ) -> Tally {
-  spec unspoiled = count_of(index, result.pieces) - result.put_back.count(line => line == index)
+  spec kept = count_of(index, result.pieces) - result.put_back.count(line => line == index)
 
   require index < order.size
-  claim if succeeds { 0 <= unspoiled <= order[index].quantity }
+  claim if succeeds { 0 <= kept <= order[index].quantity }
   claim if succeeds {
-    result.remaining is some(left) and unspoiled + left == order[index].quantity
+    result.remaining is some(left) and kept + left == order[index].quantity
   }
 
   var chooser = Chooser.new(saw, order, search_limit)
@@ -123,11 +93,11 @@ pub proof fn is_filled_just_when_nothing_remains(chooser: Chooser) {
 }
 
 // A part to put back on `line`, straight after the board's slice at index `after`.
-pub data Spoiled { after: Int, line: Int }
+pub data PutBack { after: Int, line: Int }
 
 // Cuts any one of an order's boards, while any parts are put back. No wood is lost or made up, and
 // the blade never touches a part, whether that was committed before the cut or after it.
-pub fn cut_board(edit chooser: Chooser, board: [Slice], spoiled: [Spoiled]) -> List<Piece> {
+pub fn cut_board(edit chooser: Chooser, board: [Slice], put_backs: [PutBack]) -> List<Piece> {
   spec saw = old chooser.cutter.saw
   spec lines = old chooser.cutter.lines
 
@@ -169,7 +139,7 @@ pub fn cut_board(edit chooser: Chooser, board: [Slice], spoiled: [Spoiled]) -> L
     every at, piece in result {
       if piece.is_long_waste(saw) {
         at == result.size - 1
-          and (chooser.is_filled() or spoiled.any(part => 0 <= part.after < board.size))
+          and (chooser.is_filled() or put_backs.any(each => 0 <= each.after < board.size))
       }
     }
   }
@@ -183,14 +153,14 @@ pub fn cut_board(edit chooser: Chooser, board: [Slice], spoiled: [Spoiled]) -> L
           and seen.end == seen.start + board[i].length
       }
 
-    invariant if chooser.cutter.is_for_rack { spoiled.any(part => 0 <= part.after < board.size) }
+    invariant if chooser.cutter.is_for_rack { put_backs.any(each => 0 <= each.after < board.size) }
     invariant pieces == chooser.cutter.pieces and chooser.cutter.saw == saw
     invariant chooser.cutter.scan.length == board[..at].sum(each => each.length)
 
     pieces.append(chooser.push(slice))
-    for part in spoiled {
-      if part.after == at {
-        chooser.put_back(part.line) catch _ {}
+    for put_back in put_backs {
+      if put_back.after == at {
+        chooser.put_back(put_back.line) catch _ {}
       }
     }
   }
@@ -212,6 +182,7 @@ proof fn blade_spares_parts(pieces: [Piece], end: Int, saw: Saw) {
   }
 }
 
+// Whether the piece is a part, and has some of a slice that's too narrow or too poor for it.
 spec fn is_spoiled_by(piece: Piece, lines: [Line], board: [Slice], at: Int) -> Bool {
   :part(index) = piece.kind else return false
   start = board[..at].sum(each => each.length)

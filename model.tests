@@ -1,8 +1,7 @@
 // Runs the library beside a slow model of the rules, which looks at a board one unit at a time. It
 // shares none of the library's code.
 
-import random
-
+import ./jobs { Job, Mix, random_job }
 import ./piece { Piece }
 import ./saw_setup { Saw }
 import ./sawyer { Chooser }
@@ -291,179 +290,77 @@ fn next_part(pieces: [Piece]) -> (Int, Int)? {
   none
 }
 
-fn random_part(edit rng: random.Rng, longest: Int) -> Part {
-  Part {
-    length: 1 + rng.below(longest),
-    width: 1 + rng.below(3),
-    grade: Grade.all[rng.below(3)],
-    value: 1 + rng.below(20),
-    quantity: if rng.below(5) == 0 { 99 } else { rng.below(5) },
-  }
-}
-
-// Returns another job's line for the same part, or now and then for one that's only nearly the
-// same.
-fn random_twin(edit rng: random.Rng, part: Part) -> Part {
-  twin = Part { ..part, quantity: rng.below(4) }
-  match rng.below(15) {
-    0 => Part { ..twin, length: max(part.length - 1, 1) }
-    1 => Part { ..twin, width: 1 + rng.below(3) }
-    2 => Part { ..twin, grade: Grade.all[rng.below(3)] }
-    3 => Part { ..twin, value: part.value + 1 }
-    4 => Part { ..twin, margin: part.margin / 2 }
-    else => twin
-  }
-}
-
-fn random_slice(edit rng: random.Rng, saw: Saw, rarity: Int) -> Slice {
-  Slice {
-    length: 1 + rng.below(saw.longest_slice),
-    width: if rng.below(rarity) == 0 { rng.below(3) } else { 3 + rng.below(3) },
-    defects: Defects {
-      stain: rng.below(rarity) == 0,
-      small_knot: rng.below(rarity) == 0,
-      large_knot: rng.below(rarity) == 0,
-      split: rng.below(2 * rarity) == 0,
-      rot: rng.below(2 * rarity) == 0,
-    },
-  }
-}
-
-// Even in a job that has settings, each is sometimes off.
-fn random_setting(edit rng: random.Rng, has_settings: Bool, most: Int) -> Int {
-  if has_settings and rng.below(3) > 0 { 1 + rng.below(most) } else { 0 }
-}
-
-// Returns the lines that the operator puts a part back on between two calls. There are usually
-// none, and some aren't in the order.
-fn random_put_backs(edit rng: random.Rng, has_put_backs: Bool, lines: Int) -> List<Int> {
-  if not has_put_backs or rng.below(8) > 0 { return [] }
-  List.filled_by(1 + rng.below(3), _ => rng.below(lines + 2) - 1)
-}
-
-// Returns how many plans were hurried.
-fn run_random_job(
-  seed: u64,
-  search_limit: Size,
-  has_settings: Bool,
-  has_put_backs: Bool = false,
-  twins: Size = 0,
-) -> Int {
-  var rng = random.new(seed)
-  blade_width = 1 + rng.below(3)
-
-  // A long one brings several chops.
-  longest_slice = 1 + rng.below(if has_settings { 8 } else { 4 })
-  longest_part = 2 + rng.below(14)
-  spare = rng.below(3) * rng.below(10)
-  end_trim = random_setting(edit rng, has_settings, 7)
-  saw = Saw {
-    blade_width,
-    longest_slice,
-    distance: longest_part + blade_width + max(blade_width, end_trim) + longest_slice + spare,
-    end_trim,
-    longest_waste: random_setting(edit rng, has_settings, 12),
-  }
-
-  var order = List<Part>()
-  for _ in 0..1 + rng.below(4) {
-    part = random_part(edit rng, longest_part)
-    longest_margin = saw.distance - longest_slice - blade_width - part.length
-    order.push(Part {
-      ..part,
-      margin: random_setting(edit rng, has_settings, min(longest_margin, 12)),
-    })
-  }
-
-  for _ in 0..twins {
-    twin = random_twin(edit rng, order[rng.below(order.size)])
-    order.insert(rng.below(order.size + 1), twin)
-  }
-
-  var chooser = Chooser.new(saw, order, search_limit)
+// Makes the job's calls on both a chooser and the model, and returns how many plans were hurried.
+fn run(job: Job, search_limit: Size) -> Int {
+  var chooser = Chooser.new(job.saw, job.order, search_limit)
   var model = Model {
-    saw,
-    order,
-    left: order.map(part => part.quantity),
-    waiting: order.map(_ => 0),
+    saw: job.saw,
+    order: job.order,
+    left: job.order.map(part => part.quantity),
+    waiting: job.order.map(_ => 0),
   }
 
-  for _ in 0..3 {
-    rarity = 5 + rng.below(60)
-    for _ in 0..rng.below(35) {
-      for index in random_put_backs(edit rng, has_put_backs, order.size) {
-        model.put_back(edit chooser, index)
+  for call in job.calls {
+    match call {
+      :push(slice) => {
+        model.units.grow_by(slice.length, slice)
+        pieces = chooser.push(slice)
+        model.commit(pieces, false, chooser.hurried_plans())
       }
-
-      slice = random_slice(edit rng, saw, rarity)
-      model.units.grow_by(slice.length, slice)
-      pieces = chooser.push(slice)
-      model.commit(pieces, false, chooser.hurried_plans())
+      :finish => {
+        rest = chooser.finish()
+        model.commit(rest, true, chooser.hurried_plans())
+        expect model.front == model.units.size
+        model.check_counts(chooser)
+        model.next_board()
+      }
+      :put_back(index) => model.put_back(edit chooser, index)
     }
-
-    for index in random_put_backs(edit rng, has_put_backs, order.size) {
-      model.put_back(edit chooser, index)
-    }
-
-    rest = chooser.finish()
-    model.commit(rest, true, chooser.hurried_plans())
-    expect model.front == model.units.size
-    model.check_counts(chooser)
-    model.next_board()
   }
 
-  model.hurried_plans
+  chooser.hurried_plans()
 }
+
+// The highest search limit that a caller can give. No search of these jobs reaches it.
+const highest_limit = 1 << 56
 
 test "each commitment keeps the rules, and begins a most valuable plan" (seed: u64) {
-  expect run_random_job(
-    seed,
-    1 << 56,
-    has_settings: each(false, true),
-    has_put_backs: each(false, true),
-  ) == 0
+  mix = Mix { has_settings: each(false, true), has_put_backs: each(false, true) }
+  expect run(random_job(seed, mix), highest_limit) == 0
 }
 
 test "a search that's cut short keeps the rules, and says when it may have lost value" (seed: u64) {
-  _ = run_random_job(
-    seed,
-    each(0, 30),
-    has_settings: each(false, true),
-    has_put_backs: each(false, true),
-  )
+  mix = Mix { has_settings: each(false, true), has_put_backs: each(false, true) }
+  _ = run(random_job(seed, mix), search_limit: each(0, 30))
 }
 
 // A tie that the search could get wrong comes up in only a few jobs in a thousand, so these are
 // many, and always the same.
 test "3,000 jobs all break their ties by the rule" {
-  expect run_random_job(u64(each(0..3000)), 1 << 56, has_settings: false) == 0
+  expect run(random_job(u64(each(0..3000)), Mix {}), highest_limit) == 0
 }
 
 test "3,000 jobs keep the rules with the settings mixed" {
-  expect run_random_job(u64(each(0..3000)), 1 << 56, has_settings: true) == 0
+  expect run(random_job(u64(each(0..3000)), Mix { has_settings: true }), highest_limit) == 0
 }
 
 test "3,000 jobs keep the rules while parts are put back" {
   seed = u64(each(0..3000))
-  expect run_random_job(seed, 1 << 56, has_settings: seed % 2 == 1, has_put_backs: true) == 0
+  mix = Mix { has_settings: seed % 2 == 1, has_put_backs: true }
+  expect run(random_job(seed, mix), highest_limit) == 0
 }
 
 // Few plans of such small jobs are hurried, and fewer still are poor, so these too are many.
 test "3,000 jobs in a hurry all do as well as the simple plan" {
   seed = u64(each(0..3000))
-  _ = run_random_job(seed, 0, has_settings: seed % 2 == 1, has_put_backs: seed % 3 == 0)
+  mix = Mix { has_settings: seed % 2 == 1, has_put_backs: seed % 3 == 0 }
+  _ = run(random_job(seed, mix), search_limit: 0)
 }
 
 test "1,000 jobs with alike lines cut them in turn, in a hurry or not" {
   seed = u64(each(0..1000))
-  is_patient = each(true, false)
-  hurried_plans = run_random_job(
-    seed,
-    if is_patient { 1 << 56 } else { 0 },
-    has_settings: seed % 2 == 1,
-    has_put_backs: seed % 3 > 0,
-    twins: 2,
-  )
-
-  if is_patient { expect hurried_plans == 0 }
+  mix = Mix { has_settings: seed % 2 == 1, has_put_backs: seed % 3 > 0, twins: 2 }
+  search_limit = each(highest_limit, 0)
+  hurried_plans = run(random_job(seed, mix), search_limit)
+  if search_limit == highest_limit { expect hurried_plans == 0 }
 }

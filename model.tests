@@ -1,11 +1,14 @@
 // Runs the library beside a slow model of the rules, which looks at a board one unit at a time. It
-// shares none of the library's code.
+// shares none of the library's code. Each rule has its own check, so the name of the function that
+// a test fails in says which was broken.
 
 import ./jobs { Job, Mix, random_job }
 import ./piece { Piece }
 import ./saw_setup { Saw }
 import ./sawyer { Chooser }
 import ./wood { Defects, Grade, Part, Slice }
+
+// ---- The model ----
 
 type Model {
   saw: Saw,
@@ -19,7 +22,6 @@ type Model {
   has_ended: Bool = false,
   // How many of each line were put back during this board, and wait for the next.
   waiting: List<Int>,
-  hurried_plans: Int = 0,
 }
 
 table allows(grade: Grade, defects: Defects) -> Bool {
@@ -59,7 +61,11 @@ fn Model.is_too_late(self, part: Part, start: Int) -> Bool {
 }
 
 // The values that have been worked out, by where the wood starts and what's left of the order.
+// The checks of one call share them, since a test that's slower is given fewer inputs.
 type Known = Map<(Int, List<Int>), Int>
+
+// Returns what the best plan for the wood that isn't committed is worth.
+fn Model.best_value(self, edit known: Known) -> Int { @most_value(@front, @left, edit known) }
 
 // Returns the most that the wood from `start` on could be worth. Each unit is either wasted
 // or begins a part.
@@ -112,7 +118,7 @@ fn Model.simple_value(self) -> Int {
 // Returns the order line and the start of the part that a plan has to begin with, by the rule for
 // ties.
 fn Model.first_part(self, edit known: Known) -> (Int, Int)? {
-  most = @most_value(@front, @left, edit known)
+  most = @best_value(edit known)
   for start in @front..@units.size {
     var chosen: Int? = none
     for index in 0..@order.size {
@@ -174,88 +180,230 @@ fn Model.could_begin_before(self, end: Int) -> Bool {
   false
 }
 
-// Checks the pieces that one call committed.
-fn Model.commit(edit self, pieces: [Piece], has_ended: Bool, hurried_plans: Int) {
-  @has_ended = has_ended
-  is_hurried = hurried_plans > @hurried_plans
-  @hurried_plans = hurried_plans
-
-  // Chops that every plan would make never count as a hurried plan.
-  if is_hurried and next_part(pieces) is none {
-    expect @could_begin_before(@front + pieces.size * (@saw.longest_waste + @saw.blade_width))
-  }
-
-  var known: Known = Map()
-  var possible = if pieces.is_empty() { 0 } else { @most_value(@front, @left, edit known) }
-  var begins_plan = true
-
-  // What the rest of the current plan has to be worth, for it to match the simple plan.
-  var owed = if pieces.is_empty() { 0 } else { @simple_value() }
-  for at, piece in pieces {
-    is_before_part = pieces.get(at + 1) is some(next) and next.kind is :part(_)
-    is_chop = piece.kind is :waste and piece.cut is not none and not is_before_part
-    may_chop_alone = begins_plan and not has_ended and not @is_part_due()
-    is_lone_chop = is_chop and may_chop_alone
-    if begins_plan and not is_hurried {
-      first = @first_part(edit known)
-      is_near =
-        first is some((_, start)) and start - @saw.blade_width - @front <= @saw.longest_waste
-      expect is_lone_chop == (may_chop_alone and not is_near)
-      expect is_lone_chop or next_part(pieces[at..]) == first
-    }
-
-    if begins_plan and not has_ended { expect @is_due() }
-
-    // A push plans again after each part or lone chop, and a board's end has one plan for all
-    // that's left.
-    begins_plan = is_lone_chop or (not has_ended and piece.kind is :part(_))
-
-    // Waste is chopped just where it has to be.
-    if is_chop { expect @is_chopping() and piece.length == @saw.longest_waste }
-    if piece.kind is :waste and @is_chopping() { expect piece.length <= @saw.longest_waste }
-
-    // Even a hurried plan leaves no room for a part at the end.
-    if not is_lone_chop and next_part(pieces[at..]) is none {
-      expect has_ended and @most_value(@front, @left, edit known) == 0
-    }
-
-    expect piece.start == @front
-    @front += piece.length
-    if piece.cut is some(cut) {
-      expect cut.at >= @units.size - @saw.distance
-      expect cut.kerf == min(cut.at + @saw.blade_width, @units.size) - max(cut.at, piece.start)
-      expect cut.kerf > 0 and max(cut.at, piece.start) == @front
-      @front += cut.kerf
-    } else {
-      expect has_ended and at == pieces.size - 1
-    }
-
-    if piece.kind is :part(index) {
-      part = @order[index]
-      expect piece.length == part.length and @fits(part, piece.start) and @left[index] > 0
-      expect not @is_out_of_turn(index)
-      @left[index] -= 1
-      possible -= part.value
-      owed -= part.value
-    }
-
-    // Whatever the limit, what's been committed leaves room for that. A push only shows a plan's
-    // first part, but a board's end shows it all.
-    if is_hurried { expect @most_value(@front, @left, edit known) >= owed }
-    if piece.kind is :part(_) and not has_ended { owed = @simple_value() }
-  }
-
-  if has_ended { expect owed <= 0 }
-
-  expect has_ended or not @is_due()
-
-  // What was committed has cost none of the value that could be seen, unless the library said so.
-  if not pieces.is_empty() and not is_hurried {
-    expect possible == @most_value(@front, @left, edit known)
+fn Model.commit(edit self, pieces: [Piece]) {
+  for piece in pieces {
+    @front += piece.length + (piece.cut?.kerf else 0)
+    if piece.kind is :part(index) { @left[index] -= 1 }
   }
 }
 
-// Puts a part back in both the chooser and the model, and checks the answer.
+// Returns the model as it would be once these pieces were committed.
+fn Model.after(self, pieces: [Piece]) -> Model {
+  var later = copy self
+  later.commit(pieces)
+  later
+}
+
+fn Model.value_of(self, pieces: [Piece]) -> Int {
+  pieces.sum(piece => if piece.kind is :part(index) { @order[index].value } else { 0 })
+}
+
+// Returns what the best plan that begins with these pieces is worth.
+fn Model.best_value_with(self, pieces: [Piece], edit known: Known) -> Int {
+  @value_of(pieces) + @after(pieces).best_value(edit known)
+}
+
+fn Model.next_board(edit self) {
+  @units.clear()
+  @front = 0
+  @has_ended = false
+  for index, edit left in @left { left += replace(edit @waiting[index], 0) }
+}
+
+// Returns the order line and the start of the first part among the pieces.
+fn next_part(pieces: [Piece]) -> (Int, Int)? {
+  for piece in pieces {
+    if piece.kind is :part(index) { return (index, piece.start) }
+  }
+
+  none
+}
+
+// Returns whether the first of the pieces is a chop, which is cut waste with no part just after it.
+fn begins_with_chop(pieces: [Piece]) -> Bool {
+  is_before_part = pieces.get(1) is some(next) and next.kind is :part(_)
+  pieces[0].kind is :waste and pieces[0].cut is not none and not is_before_part
+}
+
+// ---- The rules for each piece ----
+// Each of these is given the model as it was just before that piece.
+
+fn Model.check_each_piece(self, pieces: [Piece]) {
+  for at, piece in pieces {
+    before = @after(pieces[..at])
+    before.check_adds_up(piece, is_last: at == pieces.size - 1)
+    before.check_in_time(piece)
+    before.check_chopped_just_where_needed(pieces[at..])
+    if piece.kind is :part(index) {
+      before.check_part_fits(piece, index)
+      before.check_wanted_and_in_turn(index)
+    }
+  }
+}
+
+fn Model.check_adds_up(self, piece: Piece, is_last: Bool) {
+  expect piece.start == @front
+  if piece.cut is some(cut) {
+    kerf_start = max(cut.at, piece.start)
+    expect kerf_start == piece.start + piece.length
+    expect cut.kerf > 0 and cut.kerf == min(cut.at + @saw.blade_width, @units.size) - kerf_start
+  } else {
+    expect @has_ended and is_last
+  }
+}
+
+fn Model.check_in_time(self, piece: Piece) {
+  if piece.cut is some(cut) { expect cut.at >= @units.size - @saw.distance }
+}
+
+// This checks the first piece of `rest`.
+fn Model.check_chopped_just_where_needed(self, rest: [Piece]) {
+  if begins_with_chop(rest) {
+    expect @is_chopping() and rest[0].length == @saw.longest_waste
+  }
+
+  if rest[0].kind is :waste and @is_chopping() { expect rest[0].length <= @saw.longest_waste }
+}
+
+fn Model.check_part_fits(self, piece: Piece, index: Int) {
+  expect piece.length == @order[index].length and @fits(@order[index], piece.start)
+}
+
+fn Model.check_wanted_and_in_turn(self, index: Int) {
+  expect @left[index] > 0
+  expect not @is_out_of_turn(index)
+}
+
+// ---- The rules for choosing pieces ----
+// Each of these is given the model as it was before any of its pieces.
+
+// A push makes one choice after another. Each is a chop by itself, or a part and the waste before
+// it.
+fn Model.check_each_choice(self, pieces: [Piece], is_hurried: Bool, edit known: Known) {
+  var at = 0
+  while at < pieces.size {
+    before = @after(pieces[..at])
+    rest = pieces[at..]
+    is_lone_chop = begins_with_chop(rest) and not before.is_part_due()
+    before.check_not_too_soon()
+    if not is_hurried {
+      first = before.first_part(edit known)
+      before.check_chop_gives_way(is_lone_chop, first)
+      if not is_lone_chop { check_begins_best_plan(rest, first) }
+    }
+
+    at += if is_lone_chop { 1 } else { count_through_part(rest) }
+  }
+}
+
+fn count_through_part(pieces: [Piece]) -> Int {
+  at = pieces.find_where(piece => piece.kind is :part(_))
+    else panic("a push committed waste that's neither a chop by itself nor before a part")
+  at + 1
+}
+
+fn Model.check_not_too_soon(self) { expect @is_due() }
+
+// A chop is made by itself unless a part is due, or the best plan's first part needs no chop before
+// it.
+fn Model.check_chop_gives_way(self, is_lone_chop: Bool, first: (Int, Int)?) {
+  is_near = first is some((_, start)) and start - @saw.blade_width - @front <= @saw.longest_waste
+  expect is_lone_chop == not (@is_part_due() or is_near)
+}
+
+fn check_begins_best_plan(pieces: [Piece], first: (Int, Int)?) { expect next_part(pieces) == first }
+
+fn Model.check_no_value_lost(self, pieces: [Piece], edit known: Known) {
+  if not pieces.is_empty() {
+    expect @best_value_with(pieces, edit known) == @best_value(edit known)
+  }
+}
+
+// Chops that every plan would make never count as a hurried plan.
+fn Model.check_search_was_needed(self, pieces: [Piece]) {
+  if next_part(pieces) is none {
+    expect @could_begin_before(@front + pieces.size * (@saw.longest_waste + @saw.blade_width))
+  }
+}
+
+// A push only shows each plan's first part and the waste before it, so that's what has to leave
+// room for as much as the simple plan.
+fn Model.check_room_for_simple_plan(self, pieces: [Piece], edit known: Known) {
+  var plan_start = 0
+  for at, piece in pieces {
+    before_plan = @after(pieces[..plan_start])
+    expect before_plan.best_value_with(pieces[plan_start..at + 1], edit known)
+      >= before_plan.simple_value()
+    if piece.kind is :part(_) { plan_start = at + 1 }
+  }
+}
+
+// A board's end shows the whole of its plan.
+fn Model.check_worth_simple_plan(self, pieces: [Piece]) {
+  expect @value_of(pieces) >= @simple_value()
+}
+
+fn Model.check_no_room_after_last_part(self, pieces: [Piece], edit known: Known) {
+  last_part = pieces.find_last_where(piece => piece.kind is :part(_)) else -1
+  expect @after(pieces[..last_part + 1]).best_value(edit known) == 0
+}
+
+// ---- The rules for what a call leaves ----
+
+fn Model.check_nothing_left_due(self) { expect not @is_due() }
+fn Model.check_whole_board_committed(self) { expect @front == @units.size }
+
+fn Model.check_counts(self, chooser: Chooser) {
+  for index, left in @left { expect chooser.remaining(index) == left + @waiting[index] }
+  expect chooser.is_filled() == (@left.sum() + @waiting.sum() == 0)
+}
+
+// ---- The calls ----
+// Each is made on both the chooser and the model, and the chooser's answer is checked.
+
+fn Model.push(edit self, edit chooser: Chooser, slice: Slice) {
+  hurried_before = chooser.hurried_plans()
+  pieces = chooser.push(slice)
+  is_hurried = chooser.hurried_plans() > hurried_before
+  @units.grow_by(slice.length, slice)
+
+  var known: Known = Map()
+  @check_each_piece(pieces)
+  @check_each_choice(pieces, is_hurried, edit known)
+  if is_hurried {
+    @check_search_was_needed(pieces)
+    @check_room_for_simple_plan(pieces, edit known)
+  } else {
+    @check_no_value_lost(pieces, edit known)
+  }
+
+  @commit(pieces)
+  @check_nothing_left_due()
+}
+
+fn Model.finish(edit self, edit chooser: Chooser) {
+  hurried_before = chooser.hurried_plans()
+  pieces = chooser.finish()
+  is_hurried = chooser.hurried_plans() > hurried_before
+  @has_ended = true
+
+  var known: Known = Map()
+  @check_each_piece(pieces)
+  @check_worth_simple_plan(pieces)
+  @check_no_room_after_last_part(pieces, edit known)
+  if is_hurried {
+    @check_search_was_needed(pieces)
+  } else {
+    check_begins_best_plan(pieces, @first_part(edit known))
+    @check_no_value_lost(pieces, edit known)
+  }
+
+  @commit(pieces)
+  @check_whole_board_committed()
+  @check_counts(chooser)
+  @next_board()
+}
+
 fn Model.put_back(edit self, edit chooser: Chooser, index: Int) {
   if index < 0 or index >= @order.size {
     expect chooser.put_back(index) fails :no_such_line
@@ -270,27 +418,7 @@ fn Model.put_back(edit self, edit chooser: Chooser, index: Int) {
   @check_counts(chooser)
 }
 
-fn Model.check_counts(self, chooser: Chooser) {
-  for index, left in @left { expect chooser.remaining(index) == left + @waiting[index] }
-  expect chooser.is_filled() == (@left.sum() + @waiting.sum() == 0)
-}
-
-fn Model.next_board(edit self) {
-  @units.clear()
-  @front = 0
-  for index, edit left in @left { left += replace(edit @waiting[index], 0) }
-}
-
-// Returns the order line and the start of the first part among the pieces.
-fn next_part(pieces: [Piece]) -> (Int, Int)? {
-  for piece in pieces {
-    if piece.kind is :part(index) { return (index, piece.start) }
-  }
-
-  none
-}
-
-// Makes the job's calls on both a chooser and the model, and returns how many plans were hurried.
+// Makes all of the job's calls, and returns how many plans were hurried.
 fn run(job: Job, search_limit: Size) -> Int {
   var chooser = Chooser.new(job.saw, job.order, search_limit)
   var model = Model {
@@ -302,24 +430,16 @@ fn run(job: Job, search_limit: Size) -> Int {
 
   for call in job.calls {
     match call {
-      :push(slice) => {
-        model.units.grow_by(slice.length, slice)
-        pieces = chooser.push(slice)
-        model.commit(pieces, false, chooser.hurried_plans())
-      }
-      :finish => {
-        rest = chooser.finish()
-        model.commit(rest, true, chooser.hurried_plans())
-        expect model.front == model.units.size
-        model.check_counts(chooser)
-        model.next_board()
-      }
+      :push(slice) => model.push(edit chooser, slice)
+      :finish => model.finish(edit chooser)
       :put_back(index) => model.put_back(edit chooser, index)
     }
   }
 
   chooser.hurried_plans()
 }
+
+// ---- The tests ----
 
 // The highest search limit that a caller can give. No search of these jobs reaches it.
 const highest_limit = 1 << 56

@@ -15,6 +15,7 @@ const small_knot = Defects { small_knot: true }
 const large_knot = Defects { large_knot: true }
 const rot = Defects { rot: true }
 
+// This is in micrometers, for `chooser_with_hard_order`.
 const long_slice = Slice { length: 999_999, width: 150 }
 
 // Returns a line of parts that are 90 wide.
@@ -25,6 +26,19 @@ fn line_of(quantity: Int, grade: Grade, length: Int, value: Int) -> Part {
 // Returns lines of short parts that are priced by length, which can fill wood in very many ways.
 fn fillers(count: Size) -> List<Part> {
   List.filled_by(count, size => line_of(4, :sound, 200 + 15 * size, 200 + 15 * size))
+}
+
+// Returns an order of two different rails, a short part that could take the place of either, and
+// fillers.
+fn two_rail_order(short_value: Int) -> List<Part> {
+  rails = [line_of(1, :clear, 2400, 10_000), line_of(1, :clear, 2300, 9000)]
+  rails + [line_of(1, :sound, 300, short_value)] + fillers(8)
+}
+
+// Returns an order of four rails on one line, a short part that could take the place of any, and
+// fillers.
+fn four_rail_order() -> List<Part> {
+  [line_of(4, :clear, 600, 100_000), line_of(1, :sound, 200, 45_000)] + fillers(6)
 }
 
 // ---- Running a chooser ----
@@ -126,11 +140,7 @@ fn supports_for(first: Size, second: Size, third: Size) -> List<Piece> {
 test "a small knot is hidden in a support, and the rail comes after it" {
   var chooser = Chooser.new(saw, [rail, support])
   pieces = chooser.feed(200) + chooser.feed(20, small_knot) + chooser.feed(2600) + chooser.finish()
-  expect pieces == [
-    Piece { start: 0, length: 400, kind: :part(1), cut: Cut { at: 400, kerf: 4 } },
-    Piece { start: 404, length: 2400, kind: :part(0), cut: Cut { at: 2804, kerf: 4 } },
-    Piece { start: 2808, length: 12, kind: :waste, cut: none },
-  ]
+  expect pieces == [cut_part(1, 0, 400), cut_part(0, 404, 2804), end_waste(2808, 12)]
   expect chooser.remaining(0) == 8 and chooser.remaining(1) == 98 and chooser.remaining(2) is none
 }
 
@@ -186,10 +196,7 @@ test "nothing is committed until one more slice could take a cut past the saw" {
 test "a rail is found after more bad wood than fits between the scanner and the saw" {
   var chooser = Chooser.new(saw, [rail])
   expect chooser.feed(9000, large_knot).is_empty()
-  expect chooser.feed(3000) == [
-    Piece { start: 0, length: 8996, kind: :waste, cut: Cut { at: 8996, kerf: 4 } },
-    Piece { start: 9000, length: 2400, kind: :part(0), cut: Cut { at: 11_400, kerf: 4 } },
-  ]
+  expect chooser.feed(3000) == [cut_waste(8996, 8996), cut_part(0, 9000, 11_400)]
 }
 
 // README.md warns of this.
@@ -215,8 +222,7 @@ test "the order counts down across boards, and then boards are left whole" {
   expect not chooser.is_filled()
   expect parts_in(chooser.feed(5000) + chooser.finish()) == [(0, 0)]
   expect chooser.is_filled()
-  expect chooser.feed(5000) + chooser.finish()
-    == [Piece { start: 0, length: 5000, kind: :waste, cut: none }]
+  expect chooser.feed(5000) + chooser.finish() == [end_waste(0, 5000)]
 }
 
 test "a board with no slices has no pieces, and an empty order is filled" {
@@ -369,7 +375,7 @@ test "a rail keeps its margin from a knot, but not from the board's end" {
 }
 
 test "a rail keeps its margin from a knot in a support that's already committed" {
-  var chooser = Chooser.new(saw, [Part { ..rail, margin: 30 }, Part { ..support, quantity: 9 }])
+  var chooser = Chooser.new(saw, [Part { ..rail, margin: 30 }, nine_supports])
   expect (chooser.feed(380) + chooser.feed(20, small_knot) + chooser.feed(2460)).is_empty()
   expect chooser.feed_to(3400, rot) == [cut_part(1, 0, 400)]
   expect chooser.feed_to(3420, rot) == [cut_waste(22, 426), cut_part(0, 430, 2830)]
@@ -424,7 +430,7 @@ test "each chop is committed when it falls due" {
 }
 
 test "a chop that's due commits the part in its way, and chopping stops when the order is filled" {
-  var chooser = Chooser.new(Saw { ..saw, longest_waste: 300 }, [Part { ..rail, quantity: 1 }])
+  var chooser = Chooser.new(Saw { ..saw, longest_waste: 300 }, [one_rail])
   expect chooser.feed_to(3300) == [cut_part(0, 0, 2400)]
   expect chooser.feed_to(4000).is_empty()
   expect chooser.finish() == [end_waste(2404, 1596)]
@@ -432,8 +438,7 @@ test "a chop that's due commits the part in its way, and chopping stops when the
 }
 
 test "a chop goes through a support's place when the best plan has no use for it" {
-  var chooser =
-    Chooser.new(Saw { ..saw, longest_waste: 200 }, [rail, Part { ..support, quantity: 9 }])
+  var chooser = Chooser.new(Saw { ..saw, longest_waste: 200 }, [rail, nine_supports])
   expect (chooser.feed(280) + chooser.feed(20, small_knot) + chooser.feed(2400)).is_empty()
   expect chooser.feed_to(3200, rot) == [cut_waste(200, 200)]
   expect chooser.feed_to(3290, rot) == [cut_waste(92, 296), cut_part(0, 300, 2700)]
@@ -590,7 +595,7 @@ test "the rest of the board that filled the order stays whole, and the next is c
 }
 
 test "every part that's put back during a board for the rack waits for the next" {
-  var chooser = Chooser.new(saw, [Part { ..support, quantity: 2 }])
+  var chooser = Chooser.new(saw, [two_supports])
   expect parts_in(chooser.feed(900) + chooser.finish()) == [(0, 0), (0, 404)]
 
   expect chooser.feed(100).is_empty()
@@ -650,28 +655,16 @@ test "the default limit also stops each search while the board is still arriving
 
 test "a short, valuable part doesn't take the only place for a rail" {
   bracket = Part { ..support, length: 300, value: 1500, quantity: 1 }
-  supports = List.filled_by(8, size => Part {
-    ..support,
-    length: 200 + 15 * size,
-    value: 200 + 15 * size,
-    quantity: 4,
-  })
-
   var chooser = Chooser.new(
     Saw { ..saw, distance: 7000 },
-    [Part { ..rail, value: 10_000, quantity: 1 }, bracket] + supports,
+    [Part { ..rail, value: 10_000, quantity: 1 }, bracket] + fillers(8),
   )
   pieces = chooser.feed(2400) + chooser.feed(3600, small_knot) + chooser.finish()
   expect parts_in(pieces).first() == (0, 0)
 }
 
 test "a hurried plan gives two different rails their places" {
-  order = [
-    line_of(1, :clear, 2400, 10_000),
-    line_of(1, :clear, 2300, 9000),
-    line_of(1, :sound, 300, 1500),
-  ] + fillers(8)
-
+  order = two_rail_order(short_value: 1500)
   limit = each(0, default_search_limit, 20_000_000)
   var chooser = Chooser.new(Saw { ..saw, distance: 8000 }, order, limit)
   lines = chooser.cut_striped([2400, 1200, 2400])
@@ -682,7 +675,7 @@ test "a hurried plan gives two different rails their places" {
 }
 
 test "a hurried plan gives one line of rails all four of its places" {
-  order = [line_of(4, :clear, 600, 100_000), line_of(1, :sound, 200, 45_000)] + fillers(6)
+  order = four_rail_order()
   limit = each(0, default_search_limit, 20_000_000)
   var chooser = Chooser.new(Saw { ..saw, distance: 7000 }, order, limit)
   lines = chooser.cut_striped([600, 1100, 600, 1300, 600, 1300, 600])
@@ -693,7 +686,7 @@ test "a hurried plan gives one line of rails all four of its places" {
 }
 
 test "a hurried push keeps the rails' places too" {
-  order = [line_of(4, :clear, 600, 100_000), line_of(1, :sound, 200, 45_000)] + fillers(6)
+  order = four_rail_order()
   var chooser = Chooser.new(Saw { ..saw, distance: 5900 }, order, each(0, default_search_limit))
   expect chooser.cut_striped([600, 1100, 600, 1300, 600, 1300, 600, 900]).count(line => line == 0)
     == 4
@@ -702,12 +695,7 @@ test "a hurried push keeps the rails' places too" {
 
 // README.md gives this board.
 test "a hurried plan can still lose a rail, to a short part that's worth more" {
-  order = [
-    line_of(1, :clear, 2400, 10_000),
-    line_of(1, :clear, 2300, 9000),
-    line_of(1, :sound, 300, 11_000),
-  ] + fillers(8)
-
+  order = two_rail_order(short_value: 11_000)
   limit = each(default_search_limit, 20_000_000)
   var chooser = Chooser.new(Saw { ..saw, distance: 8000 }, order, limit)
   value = chooser.cut_striped([2400, 1200, 2400]).sum(line => order[line].value)
@@ -753,7 +741,7 @@ test "the largest and smallest numbers can be used together" {
 
   pieces.append(chooser.finish())
   expect chooser.remaining(0) == Int.max_value() - 40 and chooser.remaining(1) == 0
-  expect pieces.last() == Piece { start: 19_999_999_964, length: 36, kind: :waste, cut: none }
+  expect pieces.last() == end_waste(19_999_999_964, 36)
 }
 
 test "the largest settings can be used" {

@@ -1,9 +1,6 @@
 import random
 import ./demand { Starts }
-
-fn anywhere(line: Size, span: Int, value: Int, quantity: Int, end: Int) -> Demand {
-  Demand { line, span, value, quantity, starts: [Starts { first: 0, last: end - span }] }
-}
+import ./helpers { anywhere, between }
 
 fn Plan.lines(self) -> List<Size> { @parts.map(part => part.line) }
 
@@ -22,7 +19,7 @@ test "of equal plans, the one that begins with the denser part is chosen" {
 }
 
 test "of equal plans, the one that begins sooner is chosen" {
-  rail = Demand { line: 1, span: 5, value: 70, quantity: 1, starts: [Starts { first: 3, last: 3 }] }
+  rail = between(1, 5, 70, 1, first: 3, last: 3)
   expect best_plan([anywhere(0, 2, 1, 1, 10), rail], 0, 10).lines() == [0, 1]
 }
 
@@ -152,14 +149,7 @@ test "a plan is still the best when one part is too short for there to be a ceil
   end = board_end * scale + 1
 
   // It only fits after all the others.
-  speck = Demand {
-    line: demands.size,
-    span: 1,
-    value: 1,
-    quantity: 1,
-    starts: [Starts { first: end - 1, last: end - 1 }],
-  }
-
+  speck = between(demands.size, 1, 1, 1, first: end - 1, last: end - 1)
   fine = in_fine_unit(demands) + [speck]
   var left: List<Int> = demands.map(demand => demand.quantity)
   expect worth(best_plan(fine, 0, end), fine) == most_value(demands, edit left, 0) + 1

@@ -70,7 +70,6 @@ pub fn Ceiling.new(demands: [Demand], end: End) -> Ceiling? {
     steps.push(next else break)
   }
 
-  prove (steps.size - 1) * grain < (resolution + 1) * grain
   prove steps.size <= resolution + 1
   Ceiling { steps }
 }

@@ -26,7 +26,10 @@ pub fn Cutter.commit_due(edit self, planned: Size?) {
   claim @has_only_added_to(old self) and @scan.front > old @scan.front
 
   while @is_chop_due() and not @is_part_due() {
+    // Only chops have been committed so far.
     invariant @has_only_added_to(old self) and counts_down(old @lines, [], @lines)
+
+    // Either a chop has moved the front, or something is still due and will move it.
     invariant @scan.front > old @scan.front or (@scan.front == old @scan.front and @is_due())
     decreases @scan.length - @scan.front
 

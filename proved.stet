@@ -23,8 +23,6 @@ pub fn cut_two_jobs(
 
   var chooser = Chooser.new(saw, order, search_limit), pieces = List<Piece>()
   for board in boards {
-    invariant count_of(later, pieces) == 0 or chooser.cutter.lines[urgent].remaining == 0
-
     for slice in board {
       invariant chooser.cutter.lines.size == order.size
         and every index, line in chooser.cutter.lines {

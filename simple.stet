@@ -47,7 +47,10 @@ fn fit_among(placed: [Placing], demand: Demand) -> List<Placing> {
 
   var parts = List<Placing>(), next = 0, left = demand.quantity
   while left > 0 and demand.first_start(parts.last()?.end else 0) is some(start) {
+    // The parts of `placed` before `next` have been copied.
     invariant 0 <= next <= placed.size and next <= parts.size and left >= 0
+
+    // No new part has run into the rest of them.
     invariant next == placed.size or (parts.last()?.end else 0) <= placed[next].start
     invariant every line: Int {
       uses(parts, line)

@@ -179,8 +179,9 @@ pub fn Cutter.waste_rest(edit self) {
 }
 
 // Cuts off the wood before `front`, and finds a new start for each line whose old one was in it.
-// It isn't a method, because the cutter's claims don't hold again until it has returned.
-fn move_front(edit scan: Scan, edit lines: List<Line>, front: Position) {
+// It isn't a method, because the cutter's claims don't hold again until it has returned. It's
+// inline, and takes the lines as a slice, because a chop is slower otherwise.
+inline fn move_front(edit scan: Scan, edit lines: [Line], front: Position) {
   proved require scan.front <= front <= scan.length
   proved require every line in lines { scan.keeps_enough_for(line.part) }
   claim counts_down(old lines, [], lines)

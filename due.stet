@@ -1,6 +1,6 @@
 // Knows when a cut can't wait any longer. A push goes through these stages:
 //
-// 1. Before it, the cutter `is_ready`, which means that one more slice can't make it miss a cut.
+// 1. Before it, the cutter `is_ready`. Nothing is due, unless a part has just been put back.
 // 2. With the new slice, a part or a chop may have fallen due. If nothing `is_due`, the push ends.
 // 3. A part that was put back may have missed its first cut already. After `skip_missed` none has,
 //    so the cutter `is_on_time`, as it has to be to plan or to cut.

@@ -1,4 +1,4 @@
-// The lemmas that show alike lines are cut in turn. Nothing here runs.
+// The lemmas that show alike lines are cut in turn, and counted down. Nothing here runs.
 
 part of cutter
 

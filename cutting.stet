@@ -167,15 +167,15 @@ pub fn Cutter.waste_rest(edit self) {
   front = @scan.front
   if front == @scan.length { return }
 
+  @pieces.push(Piece { start: front, length: @scan.length - front, kind: :waste, cut: none })
+  move_front(edit @scan, edit @lines, @scan.length)
+
   // No place beyond the board's end has been skipped as too late. This keeps the proof quick.
   prove every line in @lines {
-    every sooner in @saw.usable_start(@scan.length)..line.start {
+    every sooner in @saw.usable_start(@scan.front)..line.start {
       not has_room(@scan.history, line.part, sooner)
     }
   }
-
-  @pieces.push(Piece { start: front, length: @scan.length - front, kind: :waste, cut: none })
-  move_front(edit @scan, edit @lines, @scan.length)
 }
 
 // Cuts off the wood before `front`, and finds a new start for each line whose old one was in it.
